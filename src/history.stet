@@ -1,0 +1,86 @@
+// What a monitor knows of its own controller: the intervals in which the condition held.
+import ./vector_clock { VectorClock }
+
+pub type EventNumber = Size where it >= 1
+
+// What a controller tells its monitor, in order. Each but the last stands for one event.
+pub type Record =
+  | began(VectorClock)  // The condition began to hold.
+  | ended               // It stopped holding.
+  | message             // A message was sent or received.
+  | complete            // Nothing more will happen.
+
+// A stretch of one controller's events through which its condition held.
+pub data Interval { began: VectorClock, ended: EventNumber? }
+
+pub type History {
+  pub readonly intervals: List<Interval> = [],
+  pub readonly event_count: Size = 0,
+  pub readonly is_complete: Bool = false,
+}
+  // A controller never forgets what it has heard of.
+  claim every later in 0..@intervals.size {
+    every earlier in 0..later {
+      every peer: Size {
+        @intervals[earlier].began.heard_of(peer) <= @intervals[later].began.heard_of(peer)
+      }
+    }
+  }
+
+pub fn History.new() -> History { History {} }
+
+// Whether `whole` is this history, or what it might become after more records.
+pub spec fn History.leads_to(self, whole: History) -> Bool {
+  @event_count <= whole.event_count
+    and @intervals.size <= whole.intervals.size
+    and (not @is_complete or self == whole)
+    and every index, seen in @intervals {
+      real = whole.intervals[index]
+      seen.began == real.began
+        and if seen.ended is none {
+          real.ended is not some(end) or end > @event_count
+        } else {
+          seen.ended == real.ended
+        }
+    }
+}
+
+fn History.is_holding(self) -> Bool { @intervals.last() is some(last) and last.ended is none }
+
+pub fn History.add(edit self, take record: Record) {
+  require not @is_complete
+
+  // What a monitor saw at any earlier time is a true beginning of what it sees now.
+  claim (old self).leads_to(self)
+  claim every earlier: History {
+    if earlier.leads_to(old self) { earlier.leads_to(self) }
+  }
+
+  claim @is_complete == (old record is :complete)
+
+  match take record {
+    :began(clock) => {
+      if @is_holding() { panic("the condition already holds") }
+      if @intervals.last() is some(last) and not clock.includes(last.began) {
+        panic("the controller's clock went back")
+      }
+
+      @event_count += 1
+      @intervals.push(Interval { began: clock, ended: none })
+    }
+    :ended => {
+      if not @is_holding() { panic("the condition doesn't hold") }
+      @event_count += 1
+      @intervals[@intervals.size - 1].ended = @event_count
+    }
+    :message => @event_count += 1
+    :complete => @is_complete = true
+  }
+}
+
+// Returns the last event after which the interval is known to have still held. If its end hasn't
+// been recorded, it may yet end at the very next event.
+pub fn History.held_through(self, interval: Interval) -> Int {
+  if interval.ended is some(end) { return end - 1 }
+  if @is_complete { Int.max_value() } else { @event_count }
+}
