@@ -1,0 +1,71 @@
+import ./history { Record }
+import ./vector_clock { VectorClock }
+
+// The record of a beginning, at which these many events of each controller had been heard of.
+fn began(counts: [Size]) -> Record {
+  var clock = VectorClock.new()
+  for controller, count in counts {
+    for _ in 0..count { clock.tick(controller) }
+  }
+
+  :began(clock)
+}
+
+fn history_of(records: [Record]) -> History {
+  var history = History.new()
+  for record in records { history.add(record) }
+  history
+}
+
+// Carries a token around by hand, until it has a verdict or has to wait where it is.
+fn carry(watched_count: Size, histories: [History]) -> Next {
+  var token = Token.new(watched_count, histories.size)
+  while token.next() is :visit(controller) {
+    token.visit(controller, histories[controller])
+    if token.next() == :visit(controller) { break }
+  }
+
+  token.next()
+}
+
+test "intervals that no message orders could have overlapped" {
+  first = history_of([began([1, 0]), :ended, :complete])
+  second = history_of([began([0, 1]), :ended, :complete])
+  expect carry(2, [first, second]) == :announce(:overlap([0, 0]))
+}
+
+test "hearing of an interval's end rules it out, and hearing of the event before doesn't" {
+  first = history_of([began([1, 0]), :message, :ended, :message, :complete])
+  expect carry(2, [first, history_of([:message, began([2, 2]), :complete])])
+    == :announce(:overlap([0, 0]))
+  expect carry(2, [first, history_of([:message, began([each(3, 4), 2]), :complete])])
+    == :announce(:all_clear(0))
+}
+
+test "a new candidate can unseat the one that unseated its predecessor" {
+  first = history_of([began([1, 0]), :ended, :message, :message, began([5, 4]), :complete])
+  second = history_of([:message, began([3, 2]), :ended, :message, began([3, 5]), :complete])
+  expect carry(2, [first, second]) == :announce(:overlap([1, 1]))
+}
+
+test "the token waits where a later interval may be missing" {
+  first = history_of([began([1, 0]), :ended, :message])
+  second = history_of([:message, began([3, 2]), :complete])
+  expect carry(2, [first, second]) == :visit(0)
+}
+
+test "the token waits where an interval's end may be missing" {
+  second = history_of([:message, began([2, 2]), :complete])
+  expect carry(2, [history_of([began([1, 0])]), second]) == :visit(0)
+  expect carry(2, [history_of([began([1, 0]), :message]), second]) == :announce(:overlap([0, 0]))
+}
+
+test "an all clear waits for every history, even a relay's" {
+  never_held = history_of([:complete])
+  expect carry(1, [never_held, history_of([])]) == :visit(1)
+  expect carry(1, [never_held, never_held]) == :announce(:all_clear(0))
+}
+
+test "an overlap doesn't wait for a relay" {
+  expect carry(1, [history_of([began([1])]), history_of([])]) == :announce(:overlap([0]))
+}
