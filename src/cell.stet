@@ -1,0 +1,153 @@
+// Reads the description of a robot cell: its controllers, and the events that each goes through.
+//
+//     watch clamp open
+//     relay plc
+//     clamp: on
+//     clamp: off
+//     clamp: send closed to plc
+//     clamp: end
+//     plc: receive closed from clamp
+//     plc: end
+
+// If a label is used again between two controllers, the nth receive takes the nth send.
+pub data Message { label: Text, from: Size, to: Size, repeat: Size }
+
+pub type Action = on | off | send(Message) | receive(Message)
+pub data Event { action: Action, line: Int }
+
+pub data Script {
+  name: Text,
+  condition: Text?,  // A relay has none.
+  events: List<Event> = [],
+  has_end: Bool = false,  // Without an `end`, more may have happened than the file says.
+}
+
+// The watched controllers come first in `scripts`.
+pub type Cell { pub readonly scripts: List<Script>, pub readonly watched_count: Size }
+
+pub fn Cell.find(self, name: Str) -> Size? { @scripts.find_where(script => script.name == name) }
+
+pub table Mistake     | message: Str {
+  not_text            | "this isn't UTF-8 text, or has a control character"
+  bad_line            | "expected `watch NAME CONDITION`, `relay NAME` or `NAME: EVENT`"
+  bad_event           | "expected on, off, end, `send LABEL to NAME` or `receive LABEL from NAME`"
+  bad_name            | "a name can't contain `:` or `=`"
+  declared_twice      | "this controller is already declared"
+  declared_late       | "controllers have to be declared before the first event"
+  unknown_controller  | "this names a controller that isn't declared"
+  nothing_watched     | "expected at least one `watch NAME CONDITION` by here"
+  relay_has_condition | "a relay has no condition to turn on or off"
+  already_on          | "the condition is already on"
+  already_off         | "the condition is already off"
+  message_to_self     | "a message has to be between two different controllers"
+  after_end           | "this controller's history has already ended"
+}
+
+pub data InvalidLine { line: Int, mistake: Mistake }
+
+// Takes a file a line at a time.
+pub type Parser {
+  line: Int = 0,
+  scripts: List<Script> = [],
+  numbers: Map<Text, Size> = Map(),
+  watched_count: Size = 0,
+  has_events: Bool = false,
+  conditions_on: Set<Size> = Set(),
+  sends: Map<Route, Size> = Map(),
+  receives: Map<Route, Size> = Map(),
+}
+
+data Route { label: Text, from: Size, to: Size }
+
+pub fn Parser.new() -> Parser { Parser {} }
+
+pub fn Parser.add_line(edit self, bytes: [u8]) {
+  @line += 1
+  @read(bytes) catch mistake { fail InvalidLine { line: @line, mistake } }
+}
+
+pub fn Parser.finish(take self) -> Cell {
+  if @watched_count == 0 {
+    fail InvalidLine { line: max(@line, 1), mistake: :nothing_watched }
+  }
+
+  Cell { scripts: @scripts, watched_count: @watched_count }
+}
+
+fn Parser.read(edit self, bytes: [u8]) {
+  text = bytes.cut('#').0.utf8() else fail Mistake.not_text
+  words = text.words().list()
+
+  // Names and labels are printed again, and mustn't be able to redraw the verdict.
+  if words.any(word => word.chars.any(c => c.is_unsafe_to_print())) { fail Mistake.not_text }
+
+  match words {
+    [] => {}
+    ["watch", name, _, ..] => @declare(name, words[2..].join(" "))
+    ["relay", name] => @declare(name, none)
+    [first, ..] => {
+      name = first.strip_suffix(":") else fail Mistake.bad_line
+      @add_event(name, words[1..])
+    }
+  }
+}
+
+fn Parser.declare(edit self, name: Str, take condition: Text?) {
+  // Otherwise a file that was cut short could lose a whole controller, and still look complete.
+  if @has_events { fail Mistake.declared_late }
+  if name.has(':') or name.has('=') { fail Mistake.bad_name }
+  if @numbers.has(name) { fail Mistake.declared_twice }
+
+  is_watched = condition is not none
+  position = if is_watched { @watched_count } else { @scripts.size }
+  @scripts.insert(position, Script { name, condition })
+  if is_watched { @watched_count += 1 }
+  for number in position..@scripts.size { @numbers[@scripts[number].name] = number }
+}
+
+fn Parser.add_event(edit self, name: Str, words: [Str]) {
+  @has_events = true
+  number = @number_of(name)
+  if @scripts[number].has_end { fail Mistake.after_end }
+
+  action: Action = match words {
+    ["on"] => @switch(number, true)
+    ["off"] => @switch(number, false)
+    ["send", label, "to", peer] => {
+      route = Route { label, from: number, to: @number_of(peer) }
+      :send(next_message(edit @sends, route))
+    }
+    ["receive", label, "from", peer] => {
+      route = Route { label, from: @number_of(peer), to: number }
+      :receive(next_message(edit @receives, route))
+    }
+    ["end"] => {
+      @scripts[number].has_end = true
+      return
+    }
+    else => fail Mistake.bad_event
+  }
+
+  @scripts[number].events.push(Event { action, line: @line })
+}
+
+fn Parser.number_of(self, name: Str) -> Size {
+  @numbers.get(name) else fail Mistake.unknown_controller
+}
+
+fn Parser.switch(edit self, number: Size, is_on: Bool) -> Action {
+  if number >= @watched_count { fail Mistake.relay_has_condition }
+  if is_on == @conditions_on.has(number) {
+    fail if is_on { Mistake.already_on } else { Mistake.already_off }
+  }
+
+  if is_on { _ = @conditions_on.add(number) } else { _ = @conditions_on.swap_remove(number) }
+  if is_on { :on } else { :off }
+}
+
+fn next_message(edit counts: Map<Route, Size>, route: Route) -> Message {
+  if route.from == route.to { fail Mistake.message_to_self }
+  edit count = counts.get_or_insert(route, 0)
+  count += 1
+  Message { label: route.label, from: route.from, to: route.to, repeat: count - 1 }
+}
