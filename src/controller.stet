@@ -1,0 +1,90 @@
+// The rules that a controller follows. It works through its script, keeps a vector clock, stamps
+// each message with it, and tells its monitor of each event. It knows nothing of the token.
+import ./cell { Message, Script }
+import ./history { Record }
+import ./vector_clock { VectorClock }
+
+pub data Envelope { message: Message, stamp: VectorClock }
+
+// A message that was received, with the numbers of the events at its two ends.
+pub data Receipt {
+  message: Message,
+  sent_at: Size,
+  received_at: Size,
+  clock: VectorClock,  // The receiver's, just afterward.
+}
+
+// What one step hands to the controller's monitor, and to the network.
+pub data Output { record: Record, envelope: Envelope? = none }
+
+pub type Controller {
+  number: Size,
+  clock: VectorClock,
+  inbox: Map<Message, VectorClock> = Map(),
+  is_finished: Bool = false,
+  pub readonly receipts: List<Receipt> = [],
+}
+
+pub fn Controller.new(number: Size) -> Controller {
+  Controller { number, clock: VectorClock.new() }
+}
+
+pub fn Controller.event_count(self) -> Size { @clock.heard_of(@number) }
+
+// A message tells the controller nothing until its script receives it, however early it arrives.
+pub fn Controller.deliver(edit self, take envelope: Envelope) {
+  Envelope { message, stamp } = take envelope
+  @inbox[message] = stamp
+}
+
+// Performs the script's next event. Returns none if there's none, or its message hasn't arrived.
+pub fn Controller.step(edit self, script: Script) -> Output? {
+  event = script.events.get(@event_count()) else {
+    if @is_finished or not script.has_end { return none }
+    @is_finished = true
+    return Output { record: :complete }
+  }
+
+  match event.action {
+    :on => {
+      @clock.tick(@number)
+      Output { record: :began(@clock) }
+    }
+    :off => {
+      @clock.tick(@number)
+      Output { record: :ended }
+    }
+    :send(message) => {
+      @clock.tick(@number)
+      Output { record: :message, envelope: Envelope { message, stamp: @clock } }
+    }
+    :receive(message) => {
+      stamp = try @inbox.swap_remove(message)
+      @clock.merge(stamp)
+      @clock.tick(@number)
+      sent_at = stamp.heard_of(message.from)
+      @receipts.push(Receipt { message, sent_at, received_at: @event_count(), clock: @clock })
+      Output { record: :message }
+    }
+  }
+}
+
+// Returns the messages that first brought news of an event at `source` to `target`, in the order
+// that they were sent. The target must have heard of that event.
+pub fn trace_news(
+  controllers: [Controller],
+  source: Size,
+  event: Size,
+  target: Size,
+) -> List<read Receipt> {
+  var chain = List<read Receipt>(), hearer = target
+  while hearer != source {
+    receipts = controllers[hearer].receipts
+    first = receipts.partition_point(receipt => receipt.clock.heard_of(source) < event)
+    chain.push(receipts[first])
+    hearer = receipts[first].message.from
+  }
+
+  chain.reverse()
+  chain
+}
