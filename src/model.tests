@@ -1,0 +1,116 @@
+// Random cells, and a slow model of them that uses no vector clock and none of the program's code.
+// It visits every state that the cell could pass through, and looks for those where all conditions
+// hold.
+import random
+
+// A `:receive` also says where its send is in the sender's list.
+pub type Step = on | off | send(to: Size, label: Size) | receive(from: Size, label: Size, at: Size)
+
+pub data Story { watched_count: Size, steps: List<List<Step>>, has_end: List<Bool> }
+
+// Half of the stories pass a baton, whose holder alone should turn its condition on. Purely random
+// ones nearly always overlap at once, and would leave the long arguments untested.
+pub fn random_story(edit rng: random.Rng) -> Story {
+  count = rng.between(2, 4)
+  watched_count = rng.between(if rng.chance(0.1) { 1 } else { 2 }, count)
+  var steps = List.filled(count, List<Step>()), in_flight = List<(Size, Step)>()
+  var baton = 0, label = 0
+  has_baton = rng.chance(0.5)
+
+  for _ in 0..rng.between(0, 32) {
+    actor = if has_baton and rng.chance(0.9) { baton } else { rng.below(count) }
+    peer = (actor + rng.between(1, count - 1)) % count
+    is_on = holds(steps[actor])
+    if actor < watched_count and rng.chance(if has_baton and is_on { 0.9 } else { 0.5 }) {
+      steps[actor].push(if is_on { :off } else { :on })
+    } else if not in_flight.is_empty() and rng.chance(0.7) {
+      (to, receive) = in_flight.swap_remove(rng.below(in_flight.size))
+      steps[to].push(receive)
+    } else {
+      label += 1
+      receive = Step.receive(actor, label, steps[actor].size)
+      steps[actor].push(:send(peer, label))
+      if has_baton and actor == baton {
+        steps[peer].push(receive)
+        baton = peer
+      } else {
+        in_flight.push((peer, receive))
+      }
+    }
+  }
+
+  Story { watched_count, steps, has_end: List.filled(count, true) }
+}
+
+pub fn Story.text(self) -> Text {
+  var text = ""
+  for number in 0..@steps.size {
+    text.add(if number < @watched_count { "watch c{number} busy\n" } else { "relay c{number}\n" })
+  }
+
+  for number, steps in @steps {
+    for step in steps {
+      text.add(match step {
+        :on => "c{number}: on\n"
+        :off => "c{number}: off\n"
+        :send(to, label) => "c{number}: send m{label} to c{to}\n"
+        :receive(from, label, _) => "c{number}: receive m{label} from c{from}\n"
+      })
+    }
+
+    if @has_end[number] { text.add("c{number}: end\n") }
+  }
+
+  text
+}
+
+fn holds(steps: [Step]) -> Bool {
+  steps.count(step => step is :on) > steps.count(step => step is :off)
+}
+
+// A state says how many steps each controller has taken.
+fn Story.states(self) -> List<List<Size>> {
+  var states: List<List<Size>> = [List.filled(@steps.size, Size(0))], visited = 0
+  var seen = Set.of(states)
+  while visited < states.size {
+    state = copy states[visited]
+    visited += 1
+    for number, taken in state {
+      step = @steps[number].get(taken) else continue
+      if step is :receive(from, _, at) and state[from] <= at { continue }
+      var next = copy state
+      next[number] += 1
+      if seen.add(next) { states.push(next) }
+    }
+  }
+
+  states
+}
+
+// Returns each combination of intervals that could hold at once, in a state that the records reach.
+// `cuts` says where some controllers' records stop.
+pub fn Story.overlaps(self, cuts: Map<Size, Size>) -> Set<List<Size>> {
+  var overlaps = Set<List<Size>>()
+  for state in @states() {
+    var indexes = List<Size>()
+    for number in 0..@watched_count {
+      taken = @steps[number][..state[number]]
+      if cuts.get(number) is some(cut) and taken.size > cut { continue }
+      if holds(taken) { indexes.push(taken.count(step => step is :off)) }
+    }
+
+    if indexes.size == @watched_count { _ = overlaps.add(indexes) }
+  }
+
+  overlaps
+}
+
+// Returns the earliest interval that each controller has in any of these overlaps.
+pub fn earliest(overlaps: Set<List<Size>>) -> List<Size>? {
+  var least = copy (try overlaps.keys().first())
+  for overlap in overlaps {
+    for number, index in overlap { least[number] = min(least[number], index) }
+  }
+
+  least
+}

@@ -1,0 +1,93 @@
+// Runs a cell's controllers and their monitors side by side, until nothing more can happen.
+import ./cell { Cell }
+import ./controller { Controller }
+import ./history { Record }
+import ./monitor { Monitor, Packet }
+import ./network { Faults, Network, Occurrence }
+import ./token { Verdict }
+
+// For some controllers, how many events are recorded before the monitor stops hearing of them.
+pub type Cuts = Map<Size, Size>
+
+// Where the token ended up.
+pub type Outcome = decided(Verdict) | waiting(at: Size) | undelivered(from: Size, to: Size)
+
+pub type Simulation {
+  cuts: Cuts,
+  network: Network,
+  undelivered_records: List<Deque<Record>>,
+  pub readonly controllers: List<Controller>,
+  pub readonly monitors: List<Monitor>,
+  pub readonly resend_count: Int = 0,
+  pub readonly loss_count: Int = 0,
+}
+
+pub fn run(cell: Cell, take faults: Faults, take cuts: Cuts) -> Simulation {
+  count = cell.scripts.size
+  var simulation = Simulation {
+    cuts,
+    network: Network.new(faults),
+    undelivered_records: List.filled_by(count, _ => Deque<Record>()),
+    controllers: List.filled_by(count, number => Controller.new(number)),
+    monitors: List.filled_by(count, number => Monitor.new(number, cell.watched_count, count)),
+  }
+
+  for number in 0..count { simulation.network.soon(:step(number)) }
+  while simulation.network.next() is some(occurrence) {
+    for packet in simulation.handle(cell, occurrence) {
+      if simulation.network.send(packet) is :lost { simulation.loss_count += 1 }
+    }
+  }
+
+  simulation
+}
+
+// Returns the packets that a monitor sends in response.
+fn Simulation.handle(edit self, cell: Cell, take occurrence: Occurrence) -> List<Packet> {
+  match take occurrence {
+    :step(number) => {
+      output = @controllers[number].step(cell.scripts[number]) else return []
+      @undelivered_records[number].push_back(output.record)
+      @network.soon(:record(number))
+      if output.envelope is some(envelope) { @network.soon(:envelope(envelope)) }
+      @network.soon(:step(number))
+      []
+    }
+    :envelope(envelope) => {
+      to = envelope.message.to
+      @controllers[to].deliver(envelope)
+      @network.soon(:step(to))
+      []
+    }
+    :record(number) => {
+      record = @undelivered_records[number].pop_front() else panic("each record is scheduled once")
+      if @cuts.get(number) is some(cut) and @monitors[number].history.event_count >= cut {
+        return []
+      }
+
+      @monitors[number].on_record(record)
+    }
+    :packet(packet) => {
+      to = packet.to
+      @monitors[to].on_packet(packet)
+    }
+    :timeout(number, hop) => {
+      packets = @monitors[number].on_timeout(hop)
+      @resend_count += packets.size
+      packets
+    }
+  }
+}
+
+pub fn Simulation.outcome(self) -> Outcome {
+  for number, monitor in @monitors {
+    match monitor.custody {
+      :elsewhere => {}
+      :holding(_) => return :waiting(number)
+      :passing(to, _) => return :undelivered(number, to)
+      :decided(verdict) => return :decided(verdict)
+    }
+  }
+
+  panic("the token has vanished")
+}

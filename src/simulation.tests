@@ -1,0 +1,107 @@
+import random
+import ./helpers { parse }
+import ./model { Story, earliest, random_story }
+
+fn random_faults(edit rng: random.Rng) -> Faults {
+  Faults { seed: rng.below(1 << 32), loss: rng.below(4) * 30, duplicates: rng.below(3) * 50 }
+}
+
+fn outcome_of(story: Story, faults: Faults, cuts: Cuts) -> Outcome {
+  simulation = run(parse(story.text()), faults, cuts)
+  expect simulation.monitors.count(monitor => monitor.custody is not :elsewhere) == 1
+  simulation.outcome()
+}
+
+test "complete histories give the earliest overlap or an all clear, whatever the network does" {
+  var rng = random.new(1), late_overlaps = 0, hard_all_clears = 0
+  for _ in 0..1500 {
+    story = random_story(edit rng)
+    overlaps = story.overlaps(Map())
+    outcome = outcome_of(story, random_faults(edit rng), Map())
+    if earliest(overlaps) is some(indexes) {
+      expect outcome == :decided(:overlap(indexes)) and overlaps.has(indexes)
+      if indexes.sum() >= 2 { late_overlaps += 1 }
+    } else {
+      expect outcome is :decided(:all_clear(_))
+      if story.steps[..story.watched_count].all(steps => steps.has(:on)) { hard_all_clears += 1 }
+    }
+  }
+
+  // The stories have to reach the cases in which intervals are discarded.
+  expect late_overlaps >= 50 and hard_all_clears >= 50
+}
+
+test "with history missing, it finds what the records show, and is otherwise undecided" {
+  var rng = random.new(2), hidden_overlaps = 0, hidden_all_clears = 0
+  for _ in 0..1500 {
+    var story = random_story(edit rng), cuts = Cuts()
+    for _ in 0..rng.between(1, 2) {
+      number = rng.below(story.steps.size)
+      match rng.below(3) {
+        0 => story.has_end[number] = false
+        1 => cuts[number] = rng.between(0, story.steps[number].size)
+        else => {
+          // Others may now wait for a message that's never sent.
+          story.steps[number].truncate(rng.between(0, story.steps[number].size))
+          story.has_end[number] = false
+        }
+      }
+    }
+
+    outcome = outcome_of(story, random_faults(edit rng), cuts)
+    real_overlaps = story.overlaps(Map())
+    if earliest(story.overlaps(cuts)) is some(indexes) {
+      expect outcome == :decided(:overlap(indexes)) and earliest(real_overlaps) == indexes
+    } else {
+      expect outcome is :waiting(_)
+      if real_overlaps.is_empty() { hidden_all_clears += 1 } else { hidden_overlaps += 1 }
+    }
+  }
+
+  expect hidden_overlaps >= 50 and hidden_all_clears >= 50
+}
+
+test "an unplugged monitor never leads to an all clear, or to a wrong overlap" (seed: Int) {
+  var rng = random.new(seed)
+  story = random_story(edit rng)
+  unplugged = rng.below(story.steps.size)
+  faults = Faults { ..random_faults(edit rng), unplugged: Set.of([unplugged]) }
+  outcome = outcome_of(story, faults, Map())
+  needs_no_packet = story.watched_count == 1 or unplugged >= story.watched_count
+  if needs_no_packet and earliest(story.overlaps(Map())) is some(indexes) {
+    expect outcome == :decided(:overlap(indexes))
+  } else {
+    expect outcome is :undelivered(from, to) and (from == unplugged or to == unplugged)
+  }
+}
+
+const unrelated = "watch a x\nwatch b x\na: on\na: end\nb: on\nb: end"
+
+test "the token gets through a network that loses 99 packets in 100" {
+  simulation = run(parse(unrelated), Faults { loss: 99 }, Map())
+  expect simulation.outcome() == :decided(:overlap([0, 0])) and simulation.resend_count > 0
+}
+
+test "a network that loses everything leaves the verdict undecided" {
+  expect run(parse(unrelated), Faults { loss: 100 }, Map()).outcome() == :undelivered(0, 1)
+}
+
+test "a perfect network needs no resends" (seed: Int) {
+  var rng = random.new(seed)
+  simulation = run(parse(random_story(edit rng).text()), Faults { seed }, Map())
+  expect simulation.resend_count == 0 and simulation.loss_count == 0
+}
+
+test "controllers that wait for each other leave the verdict undecided" {
+  cell = parse("""
+    watch a x
+    relay b
+    a: receive ready from b
+    a: send ready to b
+    a: end
+    b: receive ready from a
+    b: send ready to a
+    b: end
+    """)
+  expect run(cell, Faults {}, Map()).outcome() == :waiting(0)
+}
