@@ -1,0 +1,134 @@
+// Puts a finished simulation into words, which point to lines of the cell's file.
+import ./cell { Cell }
+import ./controller { trace_news }
+import ./history { Interval }
+import ./monitor { Discard }
+import ./simulation { Simulation }
+import ./token { IntervalId }
+import ./vector_clock { VectorClock }
+
+type Report { cell: read Cell, simulation: read Simulation }
+
+pub fn text(cell: Cell, simulation: Simulation) -> Text {
+  report = Report { cell, simulation }
+  verdict = match simulation.outcome() {
+    :decided(:overlap(indexes)) => report.overlap(indexes)
+    :decided(:all_clear(exhausted)) => report.all_clear(exhausted)
+    :waiting(at) => report.undecided("the token is waiting for more of {report.name(at)}'s history")
+    :undelivered(from, to) => report.undecided(
+      "the token can't get from {report.name(from)}'s monitor to {report.name(to)}'s"
+    )
+  }
+
+  verdict + report.traffic()
+}
+
+fn Report.overlap(self, indexes: [Size]) -> Text {
+  var out = "POSSIBLE OVERLAP: no messages keep these apart.\n", state = VectorClock.new()
+  for controller, index in indexes {
+    id = IntervalId { controller, index }
+    out.add("  {@describe(id)}\n")
+    state.merge(@interval(id).began)
+  }
+
+  out.add("They all hold at once if each controller gets this far and pauses:\n")
+  for controller in 0..@cell.scripts.size {
+    event = state.heard_of(controller)
+    place = if event == 0 { "at its start" } else { "after line {@line(controller, event)}" }
+    out.add("  {@name(controller)} {place}\n")
+  }
+
+  out
+}
+
+fn Report.all_clear(self, exhausted: Size) -> Text {
+  conditions = List.filled_by(@cell.watched_count, controller => @condition(controller))
+  var out = "ALL CLEAR: these can't all hold at once: {conditions.join(", ")}.\n"
+  for discard in @argument(exhausted) {
+    Discard { interval, successor, .. } = discard
+    out.add("  {@describe(interval)} ended before {@describe(successor)} began:\n")
+    end = @interval(interval).ended else panic("only an interval that ended is discarded")
+    for receipt in trace_news(
+      @simulation.controllers, interval.controller, end, successor.controller,
+    ) {
+      message = receipt.message
+      out.add("    {@name(message.from)} -> {@name(message.to)}: {message.label}")
+      out.add(" (sent at line {@line(message.from, receipt.sent_at)},")
+      out.add(" received at line {@line(message.to, receipt.received_at)})\n")
+    }
+  }
+
+  has_intervals = not @simulation.monitors[exhausted].history.intervals.is_empty()
+  out
+    + "There is no {if has_intervals { "other " } else { "" }}interval of {@condition(exhausted)}.\n"
+}
+
+// Returns the discards that it took to exhaust a controller, in the order that they were made. Each
+// depends on those of the intervals before its successor.
+fn Report.argument(self, exhausted: Size) -> List<Discard> {
+  discards = @simulation.monitors.flat_map(monitor => monitor.discards).sorted_by(each => each.hop)
+  var needed_counts = List.filled(@cell.watched_count, Size(0)), argument = List<Discard>()
+  needed_counts[exhausted] = @simulation.monitors[exhausted].discards.size
+  for discard in reverse discards {
+    if discard.interval.index >= needed_counts[discard.interval.controller] { continue }
+    argument.push(discard)
+    edit needed_count = needed_counts[discard.successor.controller]
+    needed_count = max(needed_count, discard.successor.index)
+  }
+
+  argument.reversed()
+}
+
+fn Report.undecided(self, reason: Str) -> Text {
+  var out = "UNDECIDED: {reason}.\n"
+  for controller, script in @cell.scripts {
+    history = @simulation.monitors[controller].history
+    if history.is_complete { continue }
+
+    done = @simulation.controllers[controller].event_count()
+    out.add("  {script.name}'s history ")
+    if history.event_count < done or (done == script.events.size and script.has_end) {
+      out.add("was cut after {history.event_count.with_noun("event", "events")}\n")
+    } else if script.events.get(done) is some(event) and event.action is :receive(message) {
+      out.add("stops at line {event.line}, as {@name(message.from)} never sent {message.label}\n")
+    } else {
+      out.add("has no end\n")
+    }
+  }
+
+  out
+}
+
+fn Report.traffic(self) -> Text {
+  passes = @simulation.monitors.map(monitor => monitor.hop).max() else 0
+  resends = @simulation.resend_count.with_noun("resend", "resends")
+  losses = @simulation.loss_count.with_noun("packet", "packets")
+  "Token: {passes.with_noun("pass", "passes")}, {resends}, {losses} lost.\n"
+}
+
+fn Report.describe(self, id: IntervalId) -> Text {
+  interval = @interval(id)
+  first = @line(id.controller, interval.began.heard_of(id.controller))
+  lines = if interval.ended is some(end) {
+    "lines {first}-{@line(id.controller, end)}"
+  } else {
+    "from line {first}"
+  }
+
+  "{@condition(id.controller)} #{id.index + 1} ({lines})"
+}
+
+fn Report.interval(self, id: IntervalId) -> read Interval {
+  @simulation.monitors[id.controller].history.intervals[id.index]
+}
+
+fn Report.name(self, controller: Size) -> Str { @cell.scripts[controller].name }
+
+fn Report.condition(self, controller: Size) -> Text {
+  condition = @cell.scripts[controller].condition else panic("a relay has no condition")
+  "{@name(controller)} {condition}"
+}
+
+fn Report.line(self, controller: Size, event: Size) -> Int {
+  @cell.scripts[controller].events[event - 1].line
+}
