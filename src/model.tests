@@ -69,7 +69,7 @@ fn holds(steps: [Step]) -> Bool {
 }
 
 // A state says how many steps each controller has taken.
-fn Story.states(self) -> List<List<Size>> {
+pub fn Story.states(self) -> List<List<Size>> {
   var states: List<List<Size>> = [List.filled(@steps.size, Size(0))], visited = 0
   var seen = Set.of(states)
   while visited < states.size {

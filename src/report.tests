@@ -1,0 +1,117 @@
+// These tests read a printed report as an engineer would, and check it against the cell's file.
+import random
+import ./helpers { parse }
+import ./model { Story, random_story }
+import ./network { Faults }
+import ./simulation as simulator
+
+const digits = ascii_set("0123456789")
+
+// Returns the numbers in a line. A story's controllers are named c0, c1 and so on.
+fn numbers_in(line: Str) -> List<Int> {
+  line.split_in(ascii_set_where(c => not digits.has(c))).filter_map(word => word.to_int())
+}
+
+// Returns the report's lines, apart from the last one's counts.
+fn report_on(story: Story, seed: Int) -> List<Text> {
+  cell = parse(story.text())
+  finished = simulator.run(cell, Faults { seed, loss: 30, duplicates: 30 }, Map())
+  text(cell, finished).cut_text("Token: ").0.lines().map(line => copy line)
+}
+
+// Checks that a controller's nth `on` or `off` is on this line.
+fn expect_switch(file: [Str], line: Int, controller: Int, word: Str, nth: Int) {
+  expect file[line - 1] == "c{controller}: {word}"
+  expect file[..line].count(earlier => earlier == file[line - 1]) == nth
+}
+
+// The claim that one interval ended before another began. Intervals are numbered from 1.
+data Reason { controller: Int, nth: Int, later_controller: Int, later_nth: Int }
+
+// Checks a reason's first line, and that the messages below it lead from the end to the beginning.
+fn check_reason(file: [Str], lines: [Text]) -> Reason {
+  [controller, nth, on, off, later_controller, later_nth, later_on, ..] =
+    numbers_in(lines[0]) else panic("not a reason: {lines[0]}")
+  expect_switch(file, on, controller, "on", nth)
+  expect_switch(file, off, controller, "off", nth)
+  expect_switch(file, later_on, later_controller, "on", later_nth)
+
+  var hearer = controller, heard_at = off
+  for line in lines[1..] {
+    if not line.contains(" -> ") { break }
+    [from, to, label, sent, received] = numbers_in(line) else panic("not a message: {line}")
+    expect file[sent - 1] == "c{from}: send m{label} to c{to}"
+    expect file[received - 1] == "c{to}: receive m{label} from c{from}"
+    expect from == hearer and sent > heard_at
+    hearer = to
+    heard_at = received
+  }
+
+  expect hearer == later_controller and heard_at < later_on
+  Reason { controller, nth, later_controller, later_nth }
+}
+
+// Returns every way to choose one interval from each watched controller.
+fn combinations(story: Story) -> List<List<Int>> {
+  var all: List<List<Int>> = [[]]
+  for steps in story.steps[..story.watched_count] {
+    count = steps.count(step => step is :on)
+    all = all.flat_map(start => List.filled_by(count, index => start + [index + 1]))
+  }
+
+  all
+}
+
+test "an all clear's messages are in the file, and rule out every combination" {
+  var rng = random.new(3), long_arguments = 0
+  for seed in 0..2000 {
+    story = random_story(edit rng)
+    lines = report_on(story, seed)
+    if not lines[0].starts_with("ALL CLEAR") { continue }
+
+    source = story.text()
+    var reasons = List<Reason>()
+    for at, line in lines {
+      if line.contains("ended before") { reasons.push(check_reason(source.lines(), lines[at..])) }
+    }
+
+    for chosen in combinations(story) {
+      expect reasons.any(reason => {
+        chosen[reason.controller] == reason.nth
+          and chosen[reason.later_controller] >= reason.later_nth
+      })
+    }
+
+    if reasons.size >= 3 { long_arguments += 1 }
+  }
+
+  expect long_arguments >= 20
+}
+
+test "an overlap's pauses can be reached, and are inside the intervals that it names" {
+  var rng = random.new(4), overlaps = 0
+  for seed in 0..1000 {
+    story = random_story(edit rng)
+    lines = report_on(story, seed)
+    if not lines[0].starts_with("POSSIBLE OVERLAP") { continue }
+
+    overlaps += 1
+    source = story.text()
+    file = source.lines()
+    var state = List<Size>()
+    for controller, line in lines[story.watched_count + 2..] {
+      pause = numbers_in(line).get(1) else 0
+      done = file[..pause].filter(event => event.starts_with("c{controller}: "))
+      state.push(done.size)
+      if controller >= story.watched_count { continue }
+
+      [_, nth, on, ..] = numbers_in(lines[controller + 1]) else panic("not an interval")
+      expect_switch(file, on, controller, "on", nth)
+      expect on <= pause and not file[on..pause].has("c{controller}: off")
+    }
+
+    expect story.states().has(state)
+  }
+
+  expect overlaps >= 100
+}
