@@ -2,17 +2,30 @@ import cli
 import io
 import system
 import ./cell { Cell, InvalidLine, Parser }
-import ./network { Faults }
+import ./network { Faults, Percent }
 import ./report
-import ./simulation { Outcome }
+import ./simulation { Cuts, Outcome }
 
 // Says whether the conditions that a robot cell's controllers watch could all have held at once.
 // Exits with 0 for an all clear, 1 for a possible overlap, 2 for an error and 3 if it's undecided.
 data Options {
-  file: cli.FileOrDash,  // the cell's controllers and their events, or - for standard input
+  file: cli.FileOrDash,      // the cell's controllers and their events, or - for standard input
+  seed: Int = 1,             // chooses the delays, and which packets are lost
+  loss: Percent = 20,        // how many of the monitors' packets are lost
+  duplicates: Percent = 10,  // how many of the rest arrive twice
+  cut: List<(Text, Size)>,   // lose a controller's history after this many events
+  unplug: List<Text>,        // disconnect a controller's monitor from the others
 }
 
-Options is cli.Cli { file as "FILE" }
+Options is cli.Cli {
+  file as "FILE",
+  loss as "--loss PERCENT",
+  duplicates as "--duplicates PERCENT",
+  cut as "--cut NAME=EVENTS",
+  unplug as "--unplug NAME"
+}
+
+data UnknownController { name: Text }
 
 const error_code: u8 = 2
 
@@ -29,9 +42,28 @@ fn read_cell(file: cli.FileOrDash) -> Cell {
   parser.finish()
 }
 
+fn find_controller(cell: Cell, name: Str) -> Size {
+  cell.find(name) else fail UnknownController { name }
+}
+
+fn Options.faults(self, cell: Cell) -> Faults {
+  unplugged = Set.of(@unplug.map(name => find_controller(cell, name)))
+  Faults { seed: @seed, loss: @loss, duplicates: @duplicates, unplugged }
+}
+
+fn Options.cuts(self, cell: Cell) -> Cuts {
+  var cuts = Cuts()
+  for (name, event_count) in @cut {
+    edit cut = cuts.get_or_insert(find_controller(cell, name), event_count)
+    cut = min(cut, event_count)
+  }
+
+  cuts
+}
+
 fn run(options: Options) -> u8 {
   cell = read_cell(options.file)
-  finished = simulation.run(cell, Faults {}, Map())
+  finished = simulation.run(cell, options.faults(cell), options.cuts(cell))
   io.write_stdout(report.text(cell, finished))
   exit_code(finished.outcome())
 }
@@ -41,6 +73,7 @@ fn main() -> u8 {
   run(options) catch e {
     message = match e {
       InvalidLine(invalid) => "line {invalid.line}: {invalid.mistake.message}"
+      UnknownController(unknown) => "no controller is named {unknown.name}"
       io.Error(error) => "{error}"
     }
 

@@ -93,3 +93,57 @@ test "bad input is refused, with no verdict" with scenarios {
       == refusal("line 1: expected at least one `watch NAME CONDITION` by here")
   })
 }
+
+test "a bad network changes the counts, and not the verdict" with scenarios {
+  options = "--seed {each(-1, 2)} --loss {each(0, 90)} --duplicates {each(0, 100)}"
+  with_tool(() => {
+    ran = run_command("hasty {options}")
+    expect_verdict(ran, 1, hasty_verdict)
+    expect ran.stdout.ends_with(" 0 resends, 0 packets lost.\n") == options.contains("--loss 0")
+    expect run_command("safe {options}").exit_code == 0
+  })
+}
+
+test "a history that's cut is undecided, even if it loses only its end" with scenarios {
+  with_tool(() => {
+    expect_verdict(run_command("safe --cut plc=6"), 3, """
+      UNDECIDED: the token is waiting for more of plc's history.
+        plc's history was cut after 6 events
+      """)
+    expect run_command("safe --cut plc=7").exit_code == 0
+    expect run_command("safe --cut plc=6 --cut plc=7").exit_code == 3
+  })
+}
+
+test "losing the record of an interval's end doesn't invent an overlap" with scenarios {
+  with_tool(() => expect_verdict(run_command("safe --cut clamp=1"), 3, """
+    UNDECIDED: the token is waiting for more of clamp's history.
+      clamp's history was cut after 1 event
+    """))
+}
+
+test "a monitor that can't be reached leaves the verdict undecided" with scenarios {
+  with_tool(() => {
+    expect_verdict(
+      run_command("safe --unplug right"),
+      3,
+      "UNDECIDED: the token can't get from clamp's monitor to right's.",
+    )
+    expect_verdict(
+      run_command("hasty --loss 100"),
+      3,
+      "UNDECIDED: the token can't get from clamp's monitor to left's.",
+    )
+  })
+}
+
+test "bad options are refused" with scenarios {
+  with_tool(() => {
+    expect run_command("safe {each("--unplug press", "--cut press=1")}")
+      == refusal("no controller is named press")
+    for options in ["--loss 101", "--duplicates -1", "--cut plc", "--cut plc=-1"] {
+      ran = run_command("safe {options}")
+      expect ran.exit_code == 2 and ran.stdout == ""
+    }
+  })
+}
