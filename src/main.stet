@@ -15,6 +15,7 @@ data Options {
   duplicates: Percent = 10,  // how many of the rest arrive twice
   cut: List<(Text, Size)>,   // lose a controller's history after this many events
   unplug: List<Text>,        // disconnect a controller's monitor from the others
+  trace: Bool,               // print each packet that the monitors send
 }
 
 Options is cli.Cli {
@@ -63,7 +64,10 @@ fn Options.cuts(self, cell: Cell) -> Cuts {
 
 fn run(options: Options) -> u8 {
   cell = read_cell(options.file)
-  finished = simulation.run(cell, options.faults(cell), options.cuts(cell))
+  finished = simulation.run_observed(cell, options.faults(cell), options.cuts(cell), sent => {
+    if options.trace { Console.print(report.trace_line(cell, sent)) }
+  })
+
   io.write_stdout(report.text(cell, finished))
   exit_code(finished.outcome())
 }

@@ -147,3 +147,21 @@ test "bad options are refused" with scenarios {
     }
   })
 }
+
+test "a trace shows a lost token being resent, and a repeated one being ignored" with scenarios {
+  with_tool(() => expect_verdict(run_command("hasty --trace --loss 40 --seed 3"), 1, """
+    tick 12: clamp -> left: token 1 [#1 #1 #1]
+    tick 14: left -> clamp: got 1
+    tick 48: left -> clamp: token 2 [#1 #1 #1]
+    tick 51: clamp -> left: got 2
+    tick 95: clamp -> left: token 3 [#2 #1 #1] (lost)
+    tick 116: clamp -> left: token 3 [#2 #1 #1] again (lost)
+    tick 137: clamp -> left: token 3 [#2 #1 #1] again
+    tick 142: left -> clamp: got 3 (lost)
+    tick 142: left -> right: token 4 [#2 #1 #1]
+    tick 148: right -> left: got 4
+    tick 158: clamp -> left: token 3 [#2 #1 #1] again
+    tick 166: left -> clamp: got 3
+    {hasty_verdict}
+    """))
+}

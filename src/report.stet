@@ -3,7 +3,7 @@ import ./cell { Cell }
 import ./controller { trace_news }
 import ./history { Interval }
 import ./monitor { Discard }
-import ./simulation { Simulation }
+import ./simulation { Simulation, Transmission }
 import ./token { IntervalId }
 import ./vector_clock { VectorClock }
 
@@ -21,6 +21,21 @@ pub fn text(cell: Cell, simulation: Simulation) -> Text {
   }
 
   verdict + report.traffic()
+}
+
+pub fn trace_line(cell: Cell, sent: Transmission) -> Text {
+  packet = sent.packet
+  content = match packet.body {
+    :token(token) => {
+      candidates = token.seats.map(seat => "#{seat.candidate + 1}").join(" ")
+      "token {packet.hop} [{candidates}]{if sent.is_resend { " again" } else { "" }}"
+    }
+    :acknowledgment => "got {packet.hop}"
+  }
+
+  fate = if sent.fate is :delivered { "" } else { " ({sent.fate.name})" }
+  route = "{cell.scripts[packet.from].name} -> {cell.scripts[packet.to].name}"
+  "tick {sent.time}: {route}: {content}{fate}"
 }
 
 fn Report.overlap(self, indexes: [Size]) -> Text {

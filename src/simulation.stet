@@ -3,7 +3,7 @@ import ./cell { Cell }
 import ./controller { Controller }
 import ./history { Record }
 import ./monitor { Monitor, Packet }
-import ./network { Faults, Network, Occurrence }
+import ./network { Fate, Faults, Network, Occurrence }
 import ./token { Verdict }
 
 // For some controllers, how many events are recorded before the monitor stops hearing of them.
@@ -22,7 +22,19 @@ pub type Simulation {
   pub readonly loss_count: Int = 0,
 }
 
+// A packet that a monitor sent, and what the network did with it.
+pub data Transmission { time: Int, packet: Packet, is_resend: Bool, fate: Fate }
+
 pub fn run(cell: Cell, take faults: Faults, take cuts: Cuts) -> Simulation {
+  run_observed(cell, faults, cuts, _ => {})
+}
+
+pub fn run_observed(
+  cell: Cell,
+  take faults: Faults,
+  take cuts: Cuts,
+  observe: fn(Transmission),
+) -> Simulation {
   count = cell.scripts.size
   var simulation = Simulation {
     cuts,
@@ -34,8 +46,12 @@ pub fn run(cell: Cell, take faults: Faults, take cuts: Cuts) -> Simulation {
 
   for number in 0..count { simulation.network.soon(:step(number)) }
   while simulation.network.next() is some(occurrence) {
-    for packet in simulation.handle(cell, occurrence) {
-      if simulation.network.send(packet) is :lost { simulation.loss_count += 1 }
+    is_resend = occurrence is :timeout(_, _)
+    for packet in take simulation.handle(cell, occurrence) {
+      fate = simulation.network.send(packet)
+      if is_resend { simulation.resend_count += 1 }
+      if fate is :lost { simulation.loss_count += 1 }
+      observe(Transmission { time: simulation.network.now, packet, is_resend, fate })
     }
   }
 
@@ -71,11 +87,7 @@ fn Simulation.handle(edit self, cell: Cell, take occurrence: Occurrence) -> List
       to = packet.to
       @monitors[to].on_packet(packet)
     }
-    :timeout(number, hop) => {
-      packets = @monitors[number].on_timeout(hop)
-      @resend_count += packets.size
-      packets
-    }
+    :timeout(number, hop) => @monitors[number].on_timeout(hop)
   }
 }
 
