@@ -45,6 +45,9 @@ pub spec fn History.leads_to(self, whole: History) -> Bool {
     }
 }
 
+// So what's proved for every way that a history might go on also holds if it goes no further.
+pub proof fn leads_to_itself(history: History) { claim history.leads_to(history) }
+
 fn History.is_holding(self) -> Bool { @intervals.last() is some(last) and last.ended is none }
 
 pub fn History.add(edit self, take record: Record) {

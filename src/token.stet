@@ -6,7 +6,10 @@
 // stands, they are the earliest overlap. When a controller runs out, there's none.
 //
 // The watched controllers have the lowest numbers. The rest only relay messages.
+part proofs/token
+
 import ./history { History }
+import ./truth { Truth }
 
 // An interval, by its position in its controller's history.
 pub data IntervalId { controller: Size, index: Size }
@@ -34,8 +37,28 @@ pub type Verdict =
 
 pub type Next = visit(Size) | announce(Verdict)
 
+// Whether a verdict keeps the spec's promises.
+pub spec fn Verdict.is_right(self, truth: Truth) -> Bool {
+  match self {
+    // The overlap is real, and no overlap has an earlier interval at any controller.
+    :overlap(indexes) => truth.is_overlap(indexes) and every rival: List<Size> {
+      if truth.is_overlap(rival) {
+        every controller in 0..indexes.size { indexes[controller] <= rival[controller] }
+      }
+    }
+
+    // No history is missing, and there's no overlap.
+    :all_clear(_) => every history in truth.histories { history.is_complete }
+      and every rival: List<Size> { not truth.is_overlap(rival) }
+  }
+}
+
 pub fn Token.new(watched_count: Size, controller_count: Size) -> Token {
   require watched_count <= controller_count
+
+  claim every truth: Truth {
+    if truth.has_shape(watched_count, controller_count) { result.agrees_with(truth) }
+  }
 
   Token {
     seats: List.filled(watched_count, Seat {}),
@@ -47,6 +70,14 @@ pub fn Token.new(watched_count: Size, controller_count: Size) -> Token {
 // monitor again, which keeps the token until it knows more.
 pub fn Token.visit(edit self, controller: Size, history: History) {
   require controller < @is_complete.size
+
+  // A visit keeps the token true, in whatever order visits come and however little has been seen.
+  claim every truth: Truth {
+    if (old self).agrees_with(truth) and truth.extends(controller, history) { @agrees_with(truth) }
+  }
+
+  // The token never waits at a complete history.
+  claim if history.is_complete { @next() != :visit(controller) }
 
   @is_complete[controller] = history.is_complete
   if controller >= @seats.size or @seats[controller].stands() { return }
@@ -76,6 +107,15 @@ pub fn Token.visit(edit self, controller: Size, history: History) {
 
 // Returns the first position from `start` on whose interval isn't known to have ended by `event`.
 fn first_not_ended(history: History, start: Size, event: Size) -> Size {
+  claim start <= result
+  claim every index in start..result {
+    index < history.intervals.size and history.intervals[index].ended is some(end) and end <= event
+  }
+
+  claim if history.intervals.get(result) is some(interval) and interval.ended is some(end) {
+    end > event
+  }
+
   var index = start
   while history.intervals.get(index) is some(interval)
       and interval.ended is some(end)
@@ -87,6 +127,10 @@ fn first_not_ended(history: History, start: Size, event: Size) -> Size {
 }
 
 pub fn Token.next(self) -> Next {
+  claim every truth: Truth {
+    if @agrees_with(truth) and result is :announce(verdict) { verdict.is_right(truth) }
+  }
+
   if @exhausted is some(exhausted) {
     // An all clear waits for a roll call, in which every monitor vouches for its history.
     if @is_complete.find(false) is some(controller) { return :visit(controller) }
