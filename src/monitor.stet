@@ -5,6 +5,7 @@
 // acknowledged, and the receiver takes each hop only once, so there's never a second token.
 import ./history { History, Record }
 import ./token { IntervalId, Token, Verdict }
+import ./truth { Truth }
 
 pub type Body = token(Token) | acknowledgment
 pub data Packet { from: Size, to: Size, hop: Size, body: Body }
@@ -29,18 +30,56 @@ pub type Monitor {
   pub readonly discards: List<Discard> = [],
 }
 
+pub spec fn Packet.agrees_with(self, truth: Truth) -> Bool {
+  @body is not :token(token) or token.agrees_with(truth)
+}
+
+// Monitors agree with the truth from the start, and send only packets that do. No such packet makes
+// one disagree, whenever and however often it comes. So no network fault can cause a wrong verdict.
+pub spec fn Monitor.agrees_with(self, truth: Truth) -> Bool {
+  match @custody {
+    :elsewhere => true
+    :holding(token) | :passing(_, token) => token.agrees_with(truth)
+    :decided(verdict) => verdict.is_right(truth)
+  }
+}
+
+pub spec fn Monitor.has_seen_part_of(self, truth: Truth) -> Bool {
+  truth.extends(@number, @history)
+}
+
 // The first monitor starts with the token.
 pub fn Monitor.new(number: Size, watched_count: Size, controller_count: Size) -> Monitor {
+  claim every truth: Truth {
+    if truth.has_shape(watched_count, controller_count) { result.agrees_with(truth) }
+  }
+
   if number > 0 { return Monitor { number } }
   Monitor { number, custody: :holding(Token.new(watched_count, controller_count)) }
 }
 
 pub fn Monitor.on_record(edit self, take record: Record) -> List<Packet> {
+  claim (old @history).leads_to(@history)
+  claim every truth: Truth {
+    if (old self).agrees_with(truth) and @has_seen_part_of(truth) {
+      @agrees_with(truth) and every sent in result { sent.agrees_with(truth) }
+    }
+  }
+
   @history.add(record)
   @use_token()
 }
 
 pub fn Monitor.on_packet(edit self, take packet: Packet) -> List<Packet> {
+  claim @history == old @history
+  claim every truth: Truth {
+    if (old self).agrees_with(truth)
+        and @has_seen_part_of(truth)
+        and (old packet).agrees_with(truth) {
+      @agrees_with(truth) and every sent in result { sent.agrees_with(truth) }
+    }
+  }
+
   // A repeated or late token changes nothing.
   claim if old packet.body is :token(_) and old packet.hop <= old @hop { self == old self }
 
@@ -64,6 +103,12 @@ pub fn Monitor.on_packet(edit self, take packet: Packet) -> List<Packet> {
 // To be called a while after the token was sent on this hop. Sends it again, unless it's known to
 // have arrived.
 pub fn Monitor.on_timeout(self, hop: Size) -> List<Packet> {
+  claim every truth: Truth {
+    if @agrees_with(truth) {
+      every sent in result { sent.agrees_with(truth) }
+    }
+  }
+
   if hop == @hop and @custody is :passing(to, token) {
     return [Packet { from: @number, to, hop, body: :token(token) }]
   }
@@ -72,6 +117,12 @@ pub fn Monitor.on_timeout(self, hop: Size) -> List<Packet> {
 }
 
 fn Monitor.use_token(edit self) -> List<Packet> {
+  claim every truth: Truth {
+    if (old self).agrees_with(truth) and @has_seen_part_of(truth) {
+      @agrees_with(truth) and every sent in result { sent.agrees_with(truth) }
+    }
+  }
+
   :holding(held) = @custody else return []
   var token = copy held
   token.visit(@number, @history)
