@@ -165,3 +165,14 @@ test "a trace shows a lost token being resent, and a repeated one being ignored"
     {hasty_verdict}
     """))
 }
+
+test "a file with any byte changed gets a verdict or an error" (position: u16, byte: u8)
+    with scenarios {
+  var damaged = copy safe.bytes
+  damaged[Int(position) % damaged.size] = byte
+  with_tool(() => {
+    scenarios.write_file("damaged", damaged)
+    ran = run_command("damaged")
+    expect ran.exit_code <= 3 and ran.stdout.is_empty() == (ran.exit_code == 2)
+  })
+}
