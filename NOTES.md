@@ -18,3 +18,19 @@
 4. The messages shown with an all clear were really sent, and really rule out every combination.
 5. Lost, repeated and late packets between monitors never change the verdict, as long as some get
    through.
+
+## Other rules
+- Only the monitors' packets are lost or duplicated. Controllers' messages are delayed and may
+  overtake each other, and a controller's records reach its monitor late but in order.
+- A controller that waits for a message that's never sent stops there, as in a deadlock or after a
+  mistyped label. That's missing history, and not an error in the file.
+- A message that's sent and never received is allowed, and orders nothing.
+- A condition that's still on at `end` holds for ever. Without an `end`, it's trusted only as far as
+  its controller's records go.
+- Monitors never give up resending. The simulation stops only if no try could get through, as with
+  `--unplug` or `--loss 100`, and the verdict is then undecided.
+- The seed, and any loss below 100%, never change the verdict or the overlap. They may change which
+  of several valid arguments an all clear gives.
+- An all clear leaves out the discarded intervals that its argument doesn't depend on.
+- `--cut NAME=N` loses everything after the Nth event, including an `end` that comes next. The
+  controller itself carries on. If a name is cut twice, the earlier cut applies.
