@@ -57,8 +57,9 @@ and however packets are lost, repeated or reordered:
 Only tested, mostly on thousands of random cells, against a model that visits every state that a
 cell could be in and has no vector clocks:
 - That a verdict is reached whenever the records allow one and packets can get through.
-- That the file is read correctly, that the controllers' clocks match its messages, and that the
-  simulator gives each monitor its own controller's records and only packets that were sent.
+- That the recorded intervals and their clocks match the file's events and messages.
+- That the simulator gives each monitor its own controller's records, and only packets that were
+  sent.
 - That the printed report matches the verdict, and that an all clear's messages are in the file and
   rule out every combination.
 

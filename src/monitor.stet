@@ -59,7 +59,8 @@ pub fn Monitor.new(number: Size, watched_count: Size, controller_count: Size) ->
 }
 
 pub fn Monitor.on_record(edit self, take record: Record) -> List<Packet> {
-  claim (old @history).leads_to(@history)
+  claim @hop >= old @hop
+  claim (old @history).leads_to(@history) and @history.is_complete == (old record is :complete)
   claim every truth: Truth {
     if (old self).agrees_with(truth) and @has_seen_part_of(truth) {
       @agrees_with(truth) and every sent in result { sent.agrees_with(truth) }
@@ -80,7 +81,8 @@ pub fn Monitor.on_packet(edit self, take packet: Packet) -> List<Packet> {
     }
   }
 
-  // A repeated or late token changes nothing.
+  // A token's hop is remembered, so a repeated or late one changes nothing.
+  claim @hop >= old @hop and if old packet.body is :token(_) { @hop >= old packet.hop }
   claim if old packet.body is :token(_) and old packet.hop <= old @hop { self == old self }
 
   Packet { from, hop, body, .. } = take packet
