@@ -24,6 +24,20 @@ pub data Script {
 
 // The watched controllers come first in `scripts`.
 pub type Cell { pub readonly scripts: List<Script>, pub readonly watched_count: Size }
+  claim 1 <= @watched_count <= @scripts.size
+  claim every number, script in @scripts { script.has_sound_messages(number) }
+
+// Each message names the right controller, and none is sent twice, so a receive has only one send.
+pub spec fn Script.has_sound_messages(self, number: Int) -> Bool {
+  every at, event in @events {
+    match event.action {
+      :on | :off => true
+      :send(message) => message.from == number
+        and every earlier in 0..at { @events[earlier].action != event.action }
+      :receive(message) => message.to == number
+    }
+  }
+}
 
 pub fn Cell.find(self, name: Str) -> Size? { @scripts.find_where(script => script.name == name) }
 
@@ -55,6 +69,19 @@ pub type Parser {
   conditions_on: Set<Size> = Set(),
   sends: Map<Route, Size> = Map(),
   receives: Map<Route, Size> = Map(),
+}
+  claim @watched_count <= @scripts.size
+  claim @has_events or every script in @scripts { script.events.is_empty() }
+  claim every number, script in @scripts { script.has_sound_messages(number) }
+  claim every script in @scripts {
+    every event in script.events {
+      if event.action is :send(message) { is_counted(message, @sends) }
+    }
+  }
+
+spec fn is_counted(message: Message, counts: Map<Route, Size>) -> Bool {
+  route = Route { label: message.label, from: message.from, to: message.to }
+  counts.get(route) is some(count) and message.repeat < count
 }
 
 data Route { label: Text, from: Size, to: Size }

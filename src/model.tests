@@ -42,6 +42,26 @@ pub fn random_story(edit rng: random.Rng) -> Story {
   Story { watched_count, steps, has_end: List.filled(count, true) }
 }
 
+// Gives every message the same label, so that the nth receive from a controller takes its nth send.
+pub fn Story.with_one_label(self) -> Story {
+  var story = copy self
+  for number, steps in @steps {
+    for position, step in steps {
+      if step is :send(to, _) { story.steps[number][position] = :send(to, 0) }
+      :receive(from, _, _) = step else continue
+      nth = steps[..position].count(each => each is :receive(sender, _, _) and sender == from)
+      var sends = List<Size>()
+      for at, each in @steps[from] {
+        if each is :send(to, _) and to == number { sends.push(at) }
+      }
+
+      story.steps[number][position] = :receive(from, 0, sends[nth])
+    }
+  }
+
+  story
+}
+
 pub fn Story.text(self) -> Text {
   var text = ""
   for number in 0..@steps.size {

@@ -31,6 +31,19 @@ test "complete histories give the earliest overlap or an all clear, whatever the
   expect late_overlaps >= 50 and hard_all_clears >= 50
 }
 
+test "messages that share a label are told apart, even when they overtake each other" (seed: Int) {
+  var rng = random.new(seed)
+  for _ in 0..10 {
+    story = random_story(edit rng).with_one_label()
+    outcome = outcome_of(story, random_faults(edit rng), Map())
+    if earliest(story.overlaps(Map())) is some(indexes) {
+      expect outcome == :decided(:overlap(indexes))
+    } else {
+      expect outcome is :decided(:all_clear(_))
+    }
+  }
+}
+
 test "with history missing, it finds what the records show, and is otherwise undecided" {
   var rng = random.new(2), hidden_overlaps = 0, hidden_all_clears = 0
   for _ in 0..1500 {
