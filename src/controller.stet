@@ -1,6 +1,8 @@
 // The rules that a controller follows. It works through its script, keeps a vector clock, stamps
 // each message with it, and tells its monitor of each event. It knows nothing of the token.
-import ./cell { Message, Script }
+part proofs/controller
+
+import ./cell { Cell, Message, Script }
 import ./history { Record }
 import ./vector_clock { VectorClock }
 
@@ -18,7 +20,7 @@ pub data Receipt {
 pub data Output { record: Record, envelope: Envelope? = none }
 
 pub type Controller {
-  number: Size,
+  pub readonly number: Size,
   clock: VectorClock,
   inbox: Map<Message, VectorClock> = Map(),
   is_finished: Bool = false,
@@ -26,6 +28,10 @@ pub type Controller {
 }
 
 pub fn Controller.new(number: Size) -> Controller {
+  claim result.number == number and result.record_count() == 0
+  claim every cell: Cell { result.follows(cell) }
+  claim every peer: Size { result.knows_at_most(peer, 0) }
+
   Controller { number, clock: VectorClock.new() }
 }
 
@@ -33,12 +39,51 @@ pub fn Controller.event_count(self) -> Size { @clock.heard_of(@number) }
 
 // A message tells the controller nothing until its script receives it, however early it arrives.
 pub fn Controller.deliver(edit self, take envelope: Envelope) {
+  claim @number == old @number and @clock == old @clock and @is_finished == old @is_finished
+  claim every cell: Cell {
+    if (old self).follows(cell)
+        and (old envelope).is_true(cell)
+        and (old envelope).stamp.heard_of(@number) <= @event_count() {
+      @follows(cell)
+    }
+  }
+
+  claim every peer: Size {
+    every count: Size {
+      if (old self).knows_at_most(peer, count) and (old envelope).stamp.heard_of(peer) <= count {
+        @knows_at_most(peer, count)
+      }
+    }
+  }
+
   Envelope { message, stamp } = take envelope
   @inbox[message] = stamp
 }
 
 // Performs the script's next event. Returns none if there's none, or its message hasn't arrived.
 pub fn Controller.step(edit self, script: Script) -> Output? {
+  claim @number == old @number and @event_count() >= (old self).event_count()
+
+  // The clock follows the sends and receives exactly, and each event is reported as it happened.
+  claim every cell: Cell {
+    if cell.scripts.get(@number) == script and (old self).follows(cell) {
+      @follows(cell)
+        and @record_count() == (old self).record_count() + Int(result is not none)
+        and if result is some(output) {
+          output.record.is_true(cell, @number, @record_count())
+            and if output.envelope is some(envelope) { envelope.is_true(cell) }
+        }
+    }
+  }
+
+  // It makes up no news of other controllers.
+  claim if result is some(output) and output.envelope is some(envelope) { envelope.stamp == @clock }
+  claim every peer: Size {
+    every count: Size {
+      if peer != @number and (old self).knows_at_most(peer, count) { @knows_at_most(peer, count) }
+    }
+  }
+
   event = script.events.get(@event_count()) else {
     if @is_finished or not script.has_end { return none }
     @is_finished = true

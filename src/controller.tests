@@ -1,4 +1,6 @@
+import random
 import ./helpers { parse }
+import ./model { random_story }
 
 // Runs every controller as far as it can go, and delivers each message at once.
 fn run_all(text: Str) -> (List<Controller>, List<List<Record>>) {
@@ -38,6 +40,21 @@ test "a beginning counts what was heard through others, and not what's still in 
   (_, records) = run_all(relayed)
   :began(clock) = records[1][2] else panic("the arm's third event is `on`")
   expect [0, 1, 2].map(peer => clock.heard_of(peer)) == [4, 3, 2]
+}
+
+test "a beginning's clock is the earliest state that the model can reach with it" (seed: Int) {
+  var rng = random.new(seed)
+  story = random_story(edit rng)
+  states = story.states()
+  for number, records in run_all(story.text()).1 {
+    for at, record in records {
+      :began(clock) = record else continue
+      begun = states.filter(state => state[number] > at)
+      for peer in 0..story.steps.size {
+        expect begun.map(state => state[peer]).min() == clock.heard_of(peer)
+      }
+    }
+  }
 }
 
 test "only a script with an end completes its history" {

@@ -1,4 +1,5 @@
 // What a monitor knows of its own controller: the intervals in which the condition held.
+import ./cell { Cell }
 import ./vector_clock { VectorClock }
 
 pub type EventNumber = Size where it >= 1
@@ -9,6 +10,19 @@ pub type Record =
   | ended               // It stopped holding.
   | message             // A message was sent or received.
   | complete            // Nothing more will happen.
+
+// Whether this is what a controller's nth record should say, counting from 1.
+pub spec fn Record.is_true(self, cell: Cell, controller: Size, nth: Int) -> Bool {
+  action = cell.action(controller, nth)
+  match self {
+    :began(clock) => action is some(:on) and cell.is_clock_at(clock, controller, nth)
+    :ended => action is some(:off)
+    :message => action is some(:send(_) | :receive(_))
+    :complete => cell.scripts.get(controller) is some(script)
+      and script.has_end
+      and nth == script.events.size + 1
+  }
+}
 
 // A stretch of one controller's events through which its condition held.
 pub data Interval { began: VectorClock, ended: EventNumber? }
