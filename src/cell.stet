@@ -8,7 +8,7 @@
 //     clamp: end
 //     plc: receive closed from clamp
 //     plc: end
-part states
+part states, proofs/states
 
 // If a label is used again between two controllers, the nth receive takes the nth send.
 pub data Message { label: Text, from: Size, to: Size, repeat: Size }

@@ -43,37 +43,61 @@ pub type History {
 
 pub fn History.new() -> History { History {} }
 
-// Whether `whole` is this history, or what it might become after more records.
-pub spec fn History.leads_to(self, whole: History) -> Bool {
-  @event_count <= whole.event_count
-    and @intervals.size <= whole.intervals.size
-    and (not @is_complete or self == whole)
-    and every index, seen in @intervals {
-      real = whole.intervals[index]
-      seen.began == real.began
-        and if seen.ended is none {
-          real.ended is not some(end) or end > @event_count
-        } else {
-          seen.ended == real.ended
-        }
+pub spec fn History.record_count(self) -> Int { @event_count + Int(@is_complete) }
+
+// Whether this is what a controller's first events come to.
+pub spec fn History.is_record_of(self, cell: Cell, controller: Size) -> Bool {
+  script = cell.scripts.get(controller) else return false
+  @event_count <= script.events.size
+    and (not @is_complete or (script.has_end and @event_count == script.events.size))
+    and @intervals.size == cell.begun_by(controller, @event_count)
+    and @intervals.size == cell.ended_by(controller, @event_count) + Int(@is_holding())
+    and every index, interval in @intervals {
+      interval.is_true(cell, controller, index)
+        and (interval.ended is not none or index == @intervals.size - 1)
     }
 }
 
-// So what's proved for every way that a history might go on also holds if it goes no further.
-pub proof fn leads_to_itself(history: History) { claim history.leads_to(history) }
+// Whether this begins at the controller's `on` with this index, and ends at its `off`, if at all.
+pub spec fn Interval.is_true(self, cell: Cell, controller: Size, index: Int) -> Bool {
+  start = @began.heard_of(controller)
+  cell.is_clock_at(@began, controller, start)
+    and cell.begun_by(controller, start - 1) == index
+    and cell.begun_by(controller, start) == index + 1
+    and cell.ended_by(controller, start) == index
+    and if @ended is some(end) {
+      cell.ended_by(controller, end - 1) == index and cell.ended_by(controller, end) == index + 1
+    }
+}
 
 fn History.is_holding(self) -> Bool { @intervals.last() is some(last) and last.ended is none }
 
 pub fn History.add(edit self, take record: Record) {
   require not @is_complete
 
-  // What a monitor saw at any earlier time is a true beginning of what it sees now.
-  claim (old self).leads_to(self)
-  claim every earlier: History {
-    if earlier.leads_to(old self) { earlier.leads_to(self) }
+  // A history is a true beginning of its controller's events, as long as their records are true.
+  claim every cell: Cell {
+    every controller: Size {
+      if (old self).is_record_of(cell, controller)
+          and (old record).is_true(cell, controller, @record_count()) {
+        @is_record_of(cell, controller)
+      }
+    }
   }
 
+  claim @record_count() == (old self).record_count() + 1
   claim @is_complete == (old record is :complete)
+
+  prove every cell: Cell {
+    every controller: Size {
+      cell.begun_by(controller, @event_count + 1)
+          == cell.begun_by(controller, @event_count)
+            + Int(cell.action(controller, @event_count + 1) is some(:on))
+        and cell.ended_by(controller, @event_count + 1)
+          == cell.ended_by(controller, @event_count)
+            + Int(cell.action(controller, @event_count + 1) is some(:off))
+    }
+  }
 
   match take record {
     :began(clock) => {

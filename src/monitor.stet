@@ -3,9 +3,9 @@
 //
 // Each pass of the token has a higher hop number than the last. The sender repeats it until it's
 // acknowledged, and the receiver takes each hop only once, so there's never a second token.
+import ./cell { Cell }
 import ./history { History, Record }
 import ./token { IntervalId, Token, Verdict }
-import ./truth { Truth }
 
 pub type Body = token(Token) | acknowledgment
 pub data Packet { from: Size, to: Size, hop: Size, body: Body }
@@ -21,7 +21,7 @@ pub type Custody =
 pub data Discard { interval: IntervalId, successor: IntervalId, hop: Size }
 
 pub type Monitor {
-  number: Size,
+  pub readonly number: Size,
   pub readonly history: History = History.new(),
   pub readonly custody: Custody = :elsewhere,
   pub readonly hop: Size = 0,  // The latest that this monitor has taken or sent.
@@ -30,28 +30,36 @@ pub type Monitor {
   pub readonly discards: List<Discard> = [],
 }
 
-pub spec fn Packet.agrees_with(self, truth: Truth) -> Bool {
-  @body is not :token(token) or token.agrees_with(truth)
+pub spec fn Packet.agrees_with(self, cell: Cell) -> Bool {
+  @body is not :token(token) or token.agrees_with(cell)
 }
 
-// Monitors agree with the truth from the start, and send only packets that do. No such packet makes
-// one disagree, whenever and however often it comes. So no network fault can cause a wrong verdict.
-pub spec fn Monitor.agrees_with(self, truth: Truth) -> Bool {
-  match @custody {
+// Monitors agree with their cell from the start, and send only packets that do. No such packet
+// makes one disagree, whenever and however often it comes. So no network fault can cause a wrong
+// verdict.
+pub spec fn Monitor.agrees_with(self, cell: Cell) -> Bool {
+  @history.is_record_of(cell, @number) and match @custody {
     :elsewhere => true
-    :holding(token) | :passing(_, token) => token.agrees_with(truth)
-    :decided(verdict) => verdict.is_right(truth)
+    :holding(token) | :passing(_, token) => token.agrees_with(cell)
+    :decided(verdict) => verdict.is_right(cell)
   }
 }
 
-pub spec fn Monitor.has_seen_part_of(self, truth: Truth) -> Bool {
-  truth.extends(@number, @history)
+// Whether the token here, or the all clear that came of it, takes a history to be complete.
+pub spec fn Monitor.vouches_for(self, controller: Size) -> Bool {
+  match @custody {
+    :holding(token) | :passing(_, token) => token.vouches_for(controller)
+    :decided(:all_clear(_)) => true
+    :elsewhere | :decided(:overlap(_)) => false
+  }
 }
 
 // The first monitor starts with the token.
 pub fn Monitor.new(number: Size, watched_count: Size, controller_count: Size) -> Monitor {
-  claim every truth: Truth {
-    if truth.has_shape(watched_count, controller_count) { result.agrees_with(truth) }
+  claim every cell: Cell {
+    if cell.watched_count == watched_count and number < cell.scripts.size == controller_count {
+      result.agrees_with(cell)
+    }
   }
 
   if number > 0 { return Monitor { number } }
@@ -60,10 +68,12 @@ pub fn Monitor.new(number: Size, watched_count: Size, controller_count: Size) ->
 
 pub fn Monitor.on_record(edit self, take record: Record) -> List<Packet> {
   claim @hop >= old @hop
-  claim (old @history).leads_to(@history) and @history.is_complete == (old record is :complete)
-  claim every truth: Truth {
-    if (old self).agrees_with(truth) and @has_seen_part_of(truth) {
-      @agrees_with(truth) and every sent in result { sent.agrees_with(truth) }
+  claim @history.record_count() == (old @history).record_count() + 1
+  claim @history.is_complete == (old record is :complete)
+  claim every cell: Cell {
+    if (old self).agrees_with(cell)
+        and (old record).is_true(cell, @number, @history.record_count()) {
+      @agrees_with(cell) and every sent in result { sent.agrees_with(cell) }
     }
   }
 
@@ -73,11 +83,9 @@ pub fn Monitor.on_record(edit self, take record: Record) -> List<Packet> {
 
 pub fn Monitor.on_packet(edit self, take packet: Packet) -> List<Packet> {
   claim @history == old @history
-  claim every truth: Truth {
-    if (old self).agrees_with(truth)
-        and @has_seen_part_of(truth)
-        and (old packet).agrees_with(truth) {
-      @agrees_with(truth) and every sent in result { sent.agrees_with(truth) }
+  claim every cell: Cell {
+    if (old self).agrees_with(cell) and (old packet).agrees_with(cell) {
+      @agrees_with(cell) and every sent in result { sent.agrees_with(cell) }
     }
   }
 
@@ -105,9 +113,9 @@ pub fn Monitor.on_packet(edit self, take packet: Packet) -> List<Packet> {
 // To be called a while after the token was sent on this hop. Sends it again, unless it's known to
 // have arrived.
 pub fn Monitor.on_timeout(self, hop: Size) -> List<Packet> {
-  claim every truth: Truth {
-    if @agrees_with(truth) {
-      every sent in result { sent.agrees_with(truth) }
+  claim every cell: Cell {
+    if @agrees_with(cell) {
+      every sent in result { sent.agrees_with(cell) }
     }
   }
 
@@ -119,9 +127,18 @@ pub fn Monitor.on_timeout(self, hop: Size) -> List<Packet> {
 }
 
 fn Monitor.use_token(edit self) -> List<Packet> {
-  claim every truth: Truth {
-    if (old self).agrees_with(truth) and @has_seen_part_of(truth) {
-      @agrees_with(truth) and every sent in result { sent.agrees_with(truth) }
+  claim every cell: Cell {
+    if (old self).agrees_with(cell) {
+      @agrees_with(cell) and every sent in result { sent.agrees_with(cell) }
+    }
+  }
+
+  // A monitor only ever vouches for its own history, and only once that's complete.
+  claim every cell: Cell {
+    every peer in 0..cell.scripts.size {
+      if (old self).agrees_with(cell) and @vouches_for(peer) {
+        (old self).vouches_for(peer) or (peer == @number and @history.is_complete)
+      }
     }
   }
 

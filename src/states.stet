@@ -48,3 +48,63 @@ pub spec fn Cell.is_clock_at(self, clock: VectorClock, controller: Size, event: 
     and @is_consistent(clock)
     and every peer: Size { @precedes(peer, clock.heard_of(peer), controller, event) }
 }
+
+// How many of a controller's intervals have begun, or ended, in its first `count` events.
+pub spec fn Cell.begun_by(self, controller: Int, count: Int) -> Int {
+  @events_at(controller).first_items(max(count, 0)).count(event => event.action is :on)
+}
+
+pub spec fn Cell.ended_by(self, controller: Int, count: Int) -> Int {
+  @events_at(controller).first_items(max(count, 0)).count(event => event.action is :off)
+}
+
+pub spec fn Cell.interval_count(self, controller: Int) -> Int {
+  @begun_by(controller, @events_at(controller).size)
+}
+
+pub spec fn Cell.has_begun(self, state: State, controller: Size, index: Int) -> Bool {
+  index < @begun_by(controller, state.heard_of(controller))
+}
+
+pub spec fn Cell.has_ended(self, state: State, controller: Size, index: Int) -> Bool {
+  index < @ended_by(controller, state.heard_of(controller))
+}
+
+pub spec fn Cell.holds(self, state: State, controller: Size) -> Bool {
+  @ended_by(controller, state.heard_of(controller))
+    < @begun_by(controller, state.heard_of(controller))
+}
+
+// Whether there's no state in which every watched condition holds.
+pub spec fn Cell.is_safe(self) -> Bool {
+  every state: State {
+    if @is_consistent(state) {
+      any controller in 0..@watched_count { not @holds(state, controller) }
+    }
+  }
+}
+
+// Whether one controller's interval must have ended before another's began.
+pub spec fn Cell.ends_before(self, first: Size, index: Int, second: Size, later: Int) -> Bool {
+  every state: State {
+    if @is_consistent(state) and @has_begun(state, second, later) {
+      @has_ended(state, first, index)
+    }
+  }
+}
+
+// Whether these are intervals, one for each watched controller, of which none must have ended
+// before another began.
+pub spec fn Cell.is_overlap(self, indexes: [Size]) -> Bool {
+  indexes.size == @watched_count
+    and every controller in 0..indexes.size {
+      any state: State {
+        @is_consistent(state) and @has_begun(state, controller, indexes[controller])
+      }
+    }
+    and every first in 0..indexes.size {
+      every second in 0..indexes.size {
+        first == second or not @ends_before(first, indexes[first], second, indexes[second])
+      }
+    }
+}

@@ -8,8 +8,8 @@
 // The watched controllers have the lowest numbers. The rest only relay messages.
 part proofs/token
 
+import ./cell { Cell, State }
 import ./history { History }
-import ./truth { Truth }
 
 // An interval, by its position in its controller's history.
 pub data IntervalId { controller: Size, index: Size }
@@ -38,27 +38,37 @@ pub type Verdict =
 pub type Next = visit(Size) | announce(Verdict)
 
 // Whether a verdict keeps the spec's promises.
-pub spec fn Verdict.is_right(self, truth: Truth) -> Bool {
+pub spec fn Verdict.is_right(self, cell: Cell) -> Bool {
   match self {
     // The overlap is real, and no overlap has an earlier interval at any controller.
-    :overlap(indexes) => truth.is_overlap(indexes) and every rival: List<Size> {
-      if truth.is_overlap(rival) {
+    :overlap(indexes) => cell.is_overlap(indexes) and every rival: List<Size> {
+      if cell.is_overlap(rival) {
         every controller in 0..indexes.size { indexes[controller] <= rival[controller] }
       }
     }
 
-    // No history is missing, and there's no overlap.
-    :all_clear(_) => every history in truth.histories { history.is_complete }
-      and every rival: List<Size> { not truth.is_overlap(rival) }
+    // No history is missing, there's no overlap, and the conditions never all hold.
+    :all_clear(_) => every script in cell.scripts { script.has_end }
+      and every rival: List<Size> { not cell.is_overlap(rival) }
+      and cell.is_safe()
   }
+}
+
+// Whether the token carries a monitor's word that its history is complete.
+pub spec fn Token.vouches_for(self, controller: Size) -> Bool {
+  @is_complete.get(controller) is some(true)
 }
 
 pub fn Token.new(watched_count: Size, controller_count: Size) -> Token {
   require watched_count <= controller_count
 
-  claim every truth: Truth {
-    if truth.has_shape(watched_count, controller_count) { result.agrees_with(truth) }
+  claim every cell: Cell {
+    if cell.watched_count == watched_count and cell.scripts.size == controller_count {
+      result.agrees_with(cell)
+    }
   }
+
+  claim every controller: Size { not result.vouches_for(controller) }
 
   Token {
     seats: List.filled(watched_count, Seat {}),
@@ -72,8 +82,15 @@ pub fn Token.visit(edit self, controller: Size, history: History) {
   require controller < @is_complete.size
 
   // A visit keeps the token true, in whatever order visits come and however little has been seen.
-  claim every truth: Truth {
-    if (old self).agrees_with(truth) and truth.extends(controller, history) { @agrees_with(truth) }
+  claim every cell: Cell {
+    if (old self).agrees_with(cell) and history.is_record_of(cell, controller) {
+      @agrees_with(cell)
+    }
+  }
+
+  claim every peer: Size {
+    @vouches_for(peer)
+      == if peer == controller { history.is_complete } else { (old self).vouches_for(peer) }
   }
 
   // The token never waits at a complete history.
@@ -116,6 +133,14 @@ fn first_not_ended(history: History, start: Size, event: Size) -> Size {
     end > event
   }
 
+  claim every cell: Cell {
+    every controller: Size {
+      if history.is_record_of(cell, controller) and result > start {
+        result <= cell.ended_by(controller, event)
+      }
+    }
+  }
+
   var index = start
   while history.intervals.get(index) is some(interval)
       and interval.ended is some(end)
@@ -127,8 +152,12 @@ fn first_not_ended(history: History, start: Size, event: Size) -> Size {
 }
 
 pub fn Token.next(self) -> Next {
-  claim every truth: Truth {
-    if @agrees_with(truth) and result is :announce(verdict) { verdict.is_right(truth) }
+  claim every cell: Cell {
+    if @agrees_with(cell) and result is :announce(verdict) { verdict.is_right(cell) }
+  }
+
+  claim if result is :announce(:all_clear(_)) {
+    every controller in 0..@is_complete.size { @vouches_for(controller) }
   }
 
   if @exhausted is some(exhausted) {
