@@ -63,6 +63,19 @@ fn Options.cuts(self, cell: Cell) -> Cuts {
 }
 
 fn run(options: Options) -> u8 {
+  // A script that reads only the exit code is told the truth about the cell that was read.
+  claim if succeeds and result == 0 {
+    any read_cell(_) returned cell {
+      cell.is_safe() and every script in cell.scripts { script.has_end }
+    }
+  }
+
+  claim if succeeds and result == 1 {
+    any read_cell(_) returned cell {
+      any indexes: List<Size> { cell.is_overlap(indexes) }
+    }
+  }
+
   cell = read_cell(options.file)
   finished = simulation.run_observed(cell, options.faults(cell), options.cuts(cell), sent => {
     if options.trace { Console.print(report.trace_line(cell, sent)) }

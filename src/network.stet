@@ -40,24 +40,46 @@ pub type Network {
   pub readonly now: Int = 0,
 }
 
+pub spec fn Network.is_pending(self, occurrence: Occurrence) -> Bool {
+  any scheduled in @schedule.items() { scheduled.occurrence == occurrence }
+}
+
 pub fn Network.new(take faults: Faults) -> Network {
+  claim every occurrence: Occurrence { not result.is_pending(occurrence) }
+
   rng = random.new(faults.seed)
   Network { faults, rng }
 }
 
 // Moves time on to whatever happens next. Returns none once nothing more will.
 pub fn Network.next(edit self) -> Occurrence? {
+  claim if result is some(occurrence) { (old self).is_pending(occurrence) }
+  claim every other: Occurrence {
+    if @is_pending(other) { (old self).is_pending(other) }
+  }
+
   Scheduled { time, occurrence, .. } = try @schedule.pop(is_sooner)
   @now = time
   occurrence
 }
 
 pub fn Network.soon(edit self, take occurrence: Occurrence) {
+  claim every other: Occurrence {
+    @is_pending(other) == ((old self).is_pending(other) or other == old occurrence)
+  }
+
   @after(@rng.between(1, max_delay), occurrence)
 }
 
 // Carries a monitor's packet, or loses it. A token also starts its sender's timer.
 pub fn Network.send(edit self, packet: Packet) -> Fate {
+  // It invents no packet, and damages none.
+  claim every other: Occurrence {
+    if @is_pending(other) {
+      (old self).is_pending(other) or other == :packet(packet) or other is :timeout(_, _)
+    }
+  }
+
   // A monitor would resend for ever. Where no try can succeed, its timer is left out so that the
   // simulation ends, which changes no verdict.
   if @is_severed(packet) { return :lost }
@@ -75,6 +97,10 @@ fn Network.is_severed(self, packet: Packet) -> Bool {
 }
 
 fn Network.after(edit self, delay: Int, take occurrence: Occurrence) {
+  claim every other: Occurrence {
+    @is_pending(other) == ((old self).is_pending(other) or other == old occurrence)
+  }
+
   @scheduled_count += 1
   @schedule.push(Scheduled { time: @now + delay, order: @scheduled_count, occurrence }, is_sooner)
 }

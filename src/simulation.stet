@@ -1,4 +1,6 @@
 // Runs a cell's controllers and their monitors side by side, until nothing more can happen.
+part proofs/simulation
+
 import ./cell { Cell }
 import ./controller { Controller }
 import ./history { Record }
@@ -35,6 +37,8 @@ pub fn run_observed(
   take cuts: Cuts,
   observe: fn(Transmission),
 ) -> Simulation {
+  claim result.agrees_with(cell)
+
   count = cell.scripts.size
   var simulation = Simulation {
     cuts,
@@ -44,10 +48,21 @@ pub fn run_observed(
     monitors: List.filled_by(count, number => Monitor.new(number, cell.watched_count, count)),
   }
 
-  for number in 0..count { simulation.network.soon(:step(number)) }
+  for number in 0..count {
+    invariant simulation.agrees_with(cell)
+
+    simulation.network.soon(:step(number))
+  }
+
   while simulation.network.next() is some(occurrence) {
+    invariant simulation.agrees_with(cell)
+
     is_resend = occurrence is :timeout(_, _)
-    for packet in take simulation.handle(cell, occurrence) {
+    packets = simulation.handle(cell, occurrence)
+    for packet in packets {
+      invariant simulation.agrees_with(cell)
+      invariant every each in packets { could_send(simulation.monitors, cell, each) }
+
       fate = simulation.network.send(packet)
       if is_resend { simulation.resend_count += 1 }
       if fate is :lost { simulation.loss_count += 1 }
@@ -60,6 +75,9 @@ pub fn run_observed(
 
 // Returns the packets that a monitor sends in response.
 fn Simulation.handle(edit self, cell: Cell, take occurrence: Occurrence) -> List<Packet> {
+  proved require @agrees_with(cell) and @allows(cell, occurrence)
+  claim @agrees_with(cell) and every packet in result { could_send(@monitors, cell, packet) }
+
   match take occurrence {
     :step(number) => {
       output = @controllers[number].step(cell.scripts[number]) else return []
@@ -92,6 +110,17 @@ fn Simulation.handle(edit self, cell: Cell, take occurrence: Occurrence) -> List
 }
 
 pub fn Simulation.outcome(self) -> Outcome {
+  claim every cell: Cell {
+    if @agrees_with(cell) and result is :decided(verdict) { verdict.is_right(cell) }
+  }
+
+  // Missing history is never an all clear.
+  claim every cell: Cell {
+    if @agrees_with(cell) and result is :decided(:all_clear(_)) {
+      every monitor in @monitors { monitor.history.is_complete }
+    }
+  }
+
   for number, monitor in @monitors {
     match monitor.custody {
       :elsewhere => {}

@@ -1,0 +1,68 @@
+// What's true of a whole simulation between one occurrence and the next.
+part of simulation
+
+pub spec fn Simulation.agrees_with(self, cell: Cell) -> Bool {
+  @controllers.size == cell.scripts.size
+    and @monitors.size == cell.scripts.size
+    and @undelivered_records.size == cell.scripts.size
+    and every number, controller in @controllers {
+      controller.number == number and controller.follows(cell)
+    }
+    and every number, monitor in @monitors {
+      monitor.number == number and monitor.agrees_with(cell)
+    }
+    and knows_only_the_past(@controllers)
+    and vouches_truly(@monitors)
+    and every number in 0..cell.scripts.size { @passes_on_records(cell, number) }
+    and every occurrence: Occurrence {
+      if @network.is_pending(occurrence) { @allows(cell, occurrence) }
+    }
+}
+
+// No controller has news of an event that hasn't happened yet.
+spec fn knows_only_the_past(controllers: [Controller]) -> Bool {
+  every controller in controllers {
+    every peer in 0..controllers.size {
+      controller.knows_at_most(peer, controllers[peer].event_count())
+    }
+  }
+}
+
+spec fn vouches_truly(monitors: [Monitor]) -> Bool {
+  every monitor in monitors {
+    every peer in 0..monitors.size {
+      if monitor.vouches_for(peer) { monitors[peer].history.is_complete }
+    }
+  }
+}
+
+// Until it's cut off, a monitor gets each of its own controller's records once, and in order.
+spec fn Simulation.passes_on_records(self, cell: Cell, number: Size) -> Bool {
+  require number < @controllers.size, number < @monitors.size, number < @undelivered_records.size
+
+  records = @undelivered_records[number].items()
+  history = @monitors[number].history
+  taken = @controllers[number].record_count() - records.size
+  (history.record_count() == taken
+      or (@cuts.get(number) is some(cut) and history.event_count >= cut))
+    and every at, record in records { record.is_true(cell, number, taken + at + 1) }
+}
+
+// Whether this could be on its way.
+spec fn Simulation.allows(self, cell: Cell, occurrence: Occurrence) -> Bool {
+  match occurrence {
+    :envelope(envelope) => envelope.is_true(cell) and every peer in 0..@controllers.size {
+      envelope.stamp.heard_of(peer) <= @controllers[peer].event_count()
+    }
+    :packet(packet) => could_send(@monitors, cell, packet)
+    :step(_) | :record(_) | :timeout(_, _) => true
+  }
+}
+
+spec fn could_send(monitors: [Monitor], cell: Cell, packet: Packet) -> Bool {
+  packet.agrees_with(cell) and every peer in 0..monitors.size {
+    if packet.body is :token(token) and token.vouches_for(peer) {
+      monitors[peer].history.is_complete
+    }
+  }
+}
