@@ -3,6 +3,7 @@
 //
 // Each pass of the token has a higher hop number than the last. The sender repeats it until it's
 // acknowledged, and the receiver takes each hop only once, so there's never a second token.
+// proofs/one_token.stet proves that.
 import ./cell { Cell }
 import ./history { History, Record }
 import ./token { IntervalId, Token, Verdict }

@@ -1,5 +1,5 @@
 // Runs a cell's controllers and their monitors side by side, until nothing more can happen.
-part proofs/simulation
+part proofs/simulation, proofs/one_token
 
 import ./cell { Cell }
 import ./controller { Controller }
@@ -37,7 +37,7 @@ pub fn run_observed(
   take cuts: Cuts,
   observe: fn(Transmission),
 ) -> Simulation {
-  claim result.agrees_with(cell)
+  claim result.agrees_with(cell) and result.has_one_token()
 
   count = cell.scripts.size
   var simulation = Simulation {
@@ -49,19 +49,20 @@ pub fn run_observed(
   }
 
   for number in 0..count {
-    invariant simulation.agrees_with(cell)
+    invariant simulation.agrees_with(cell) and simulation.is_kept_by(0)
 
     simulation.network.soon(:step(number))
   }
 
   while simulation.network.next() is some(occurrence) {
-    invariant simulation.agrees_with(cell)
+    invariant simulation.agrees_with(cell) and simulation.has_one_token()
 
     is_resend = occurrence is :timeout(_, _)
     packets = simulation.handle(cell, occurrence)
     for packet in packets {
       invariant simulation.agrees_with(cell)
       invariant every each in packets { could_send(simulation.monitors, cell, each) }
+      invariant simulation.has_one_token_with(packets)
 
       fate = simulation.network.send(packet)
       if is_resend { simulation.resend_count += 1 }
@@ -77,6 +78,12 @@ pub fn run_observed(
 fn Simulation.handle(edit self, cell: Cell, take occurrence: Occurrence) -> List<Packet> {
   proved require @agrees_with(cell) and @allows(cell, occurrence)
   claim @agrees_with(cell) and every packet in result { could_send(@monitors, cell, packet) }
+  proved require any keeper in 0..@monitors.size {
+    @is_kept_by(keeper)
+      and if occurrence is :packet(packet) { is_in_turn(@monitors, keeper, packet) }
+  }
+
+  claim @has_one_token_with(result)
 
   match take occurrence {
     :step(number) => {
@@ -121,11 +128,24 @@ pub fn Simulation.outcome(self) -> Outcome {
     }
   }
 
+  // It's read from the one monitor that has the token, so no other has a verdict of its own.
+  claim if @has_one_token() {
+    every number, monitor in @monitors {
+      has_token(@monitors, number) == match result {
+        :decided(verdict) => monitor.custody == :decided(verdict)
+        :waiting(at) => number == at and monitor.custody is :holding(_)
+        :undelivered(from, to) =>
+          number == from and monitor.custody is :passing(next, _) and next == to
+      }
+    }
+  }
+
   for number, monitor in @monitors {
     match monitor.custody {
       :elsewhere => {}
       :holding(_) => return :waiting(number)
-      :passing(to, _) => return :undelivered(number, to)
+      // The token may have arrived, though its sender hasn't heard so.
+      :passing(to, _) => if @monitors[to].hop < monitor.hop { return :undelivered(number, to) }
       :decided(verdict) => return :decided(verdict)
     }
   }

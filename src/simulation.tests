@@ -99,6 +99,14 @@ test "a network that loses everything leaves the verdict undecided" {
   expect run(parse(unrelated), Faults { loss: 100 }, Map()).outcome() == :undelivered(0, 1)
 }
 
+test "a verdict counts even if an earlier monitor never got its acknowledgment" {
+  var simulation = run(parse(unrelated), Faults { loss: 100 }, Map())
+  [token] = simulation.monitors[0].on_timeout(1) else panic("the token should be sent again")
+  _ = simulation.monitors[1].on_packet(token)
+  expect simulation.monitors[0].custody is :passing(1, _)
+  expect simulation.outcome() == :decided(:overlap([0, 0]))
+}
+
 test "a perfect network needs no resends" (seed: Int) {
   var rng = random.new(seed)
   simulation = run(parse(random_story(edit rng).text()), Faults { seed }, Map())
