@@ -6,7 +6,7 @@
 // proofs/one_token.stet proves that.
 import ./cell { Cell }
 import ./history { History, Record }
-import ./token { IntervalId, Token, Verdict }
+import ./token { IntervalId, Token, Verdict, max_passes }
 
 pub type Body = token(Token) | acknowledgment
 pub data Packet { from: Size, to: Size, hop: Size, body: Body }
@@ -32,16 +32,22 @@ pub type Monitor {
 }
 
 pub spec fn Packet.agrees_with(self, cell: Cell) -> Bool {
-  @body is not :token(token) or token.agrees_with(cell)
+  @body is not :token(token) or is_on_course(token, cell, @to, @hop)
+}
+
+// The token is true, it's going where it's needed, and each of its hops has been of some use.
+spec fn is_on_course(token: Token, cell: Cell, to: Size, hop: Size) -> Bool {
+  token.agrees_with(cell) and token.next() == :visit(to) and hop <= token.progress(cell)
 }
 
 // Monitors agree with their cell from the start, and send only packets that do. No such packet
 // makes one disagree, whenever and however often it comes. So no network fault can cause a wrong
 // verdict.
 pub spec fn Monitor.agrees_with(self, cell: Cell) -> Bool {
-  @history.is_record_of(cell, @number) and match @custody {
+  @history.is_record_of(cell, @number) and @hop <= max_passes(cell) and match @custody {
     :elsewhere => true
-    :holding(token) | :passing(_, token) => token.agrees_with(cell)
+    :holding(token) => is_on_course(token, cell, @number, @hop)
+    :passing(to, token) => is_on_course(token, cell, to, @hop)
     :decided(verdict) => verdict.is_right(cell)
   }
 }
@@ -85,7 +91,9 @@ pub fn Monitor.on_record(edit self, take record: Record) -> List<Packet> {
 pub fn Monitor.on_packet(edit self, take packet: Packet) -> List<Packet> {
   claim @history == old @history
   claim every cell: Cell {
-    if (old self).agrees_with(cell) and (old packet).agrees_with(cell) {
+    if (old self).agrees_with(cell)
+        and (old packet).agrees_with(cell)
+        and old packet.to == @number {
       @agrees_with(cell) and every sent in result { sent.agrees_with(cell) }
     }
   }

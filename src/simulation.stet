@@ -6,7 +6,7 @@ import ./controller { Controller }
 import ./history { Record }
 import ./monitor { Monitor, Packet }
 import ./network { Fate, Faults, Network, Occurrence }
-import ./token { Verdict }
+import ./token { Verdict, max_passes }
 
 // For some controllers, how many events are recorded before the monitor stops hearing of them.
 pub type Cuts = Map<Size, Size>
@@ -38,6 +38,9 @@ pub fn run_observed(
   observe: fn(Transmission),
 ) -> Simulation {
   claim result.agrees_with(cell) and result.has_one_token()
+
+  // The token doesn't go round for ever.
+  claim every monitor in result.monitors { monitor.hop <= max_passes(cell) }
 
   count = cell.scripts.size
   var simulation = Simulation {

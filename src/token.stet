@@ -54,6 +54,13 @@ pub spec fn Verdict.is_right(self, cell: Cell) -> Bool {
   }
 }
 
+// The token is never passed more often than this, not counting resends.
+pub spec fn max_passes(cell: Cell) -> Int {
+  range_list(0, cell.watched_count).sum(controller => cell.events_at(controller).size + 1)
+    + cell.scripts.size
+    + 1
+}
+
 // Whether the token carries a monitor's word that its history is complete.
 pub spec fn Token.vouches_for(self, controller: Size) -> Bool {
   @is_complete.get(controller) is some(true)
@@ -64,7 +71,7 @@ pub fn Token.new(watched_count: Size, controller_count: Size) -> Token {
 
   claim every cell: Cell {
     if cell.watched_count == watched_count and cell.scripts.size == controller_count {
-      result.agrees_with(cell)
+      result.agrees_with(cell) and result.next() == :visit(0) and result.progress(cell) == 0
     }
   }
 
@@ -93,6 +100,15 @@ pub fn Token.visit(edit self, controller: Size, history: History) {
       == if peer == controller { history.is_complete } else { (old self).vouches_for(peer) }
   }
 
+  // The token only leaves a monitor that has taken it closer to a verdict.
+  claim every cell: Cell {
+    if (old self).agrees_with(cell)
+        and history.is_record_of(cell, controller)
+        and (old self).next() == :visit(controller) {
+      @progress(cell) >= (old self).progress(cell) + Int(@next() != :visit(controller))
+    }
+  }
+
   // The token never waits at a complete history.
   claim if history.is_complete { @next() != :visit(controller) }
 
@@ -113,12 +129,24 @@ pub fn Token.visit(edit self, controller: Size, history: History) {
   if held_through < heard { return }
 
   @seats[controller].held_through = held_through
+  spec standing = @seats
   for peer in 0..@seats.size {
+    invariant @seats.size == standing.size
+    invariant every each, seat in @seats { seat.held_through == standing[each].held_through }
+
     count = interval.began.heard_of(peer)
     if peer != controller and count > @seats[peer].heard {
       @seats[peer].heard = count
       @seats[peer].heard_by = IntervalId { controller, index: candidate }
     }
+  }
+
+  prove every cell: Cell {
+    if heard <= cell.events_at(controller).size {
+      events_covered(@seats, cell) > events_covered(old @seats, cell)
+    }
+  } by {
+    covers_more(old @seats, @seats, cell, controller)
   }
 }
 

@@ -7,6 +7,7 @@ pub spec fn Token.agrees_with(self, cell: Cell) -> Bool {
     and @is_complete.size == cell.scripts.size
     and every controller in 0..@seats.size { has_witness(@seats, cell, controller) }
     and every controller in 0..@seats.size { stands_truly(@seats, cell, controller) }
+    and every controller, seat in @seats { seat.heard <= cell.events_at(controller).size }
     and skips_no_overlap(@seats, cell)
     and every controller, script in cell.scripts {
       if @is_complete[controller] { script.has_end }
@@ -58,4 +59,47 @@ spec fn skips_no_overlap(seats: [Seat], cell: Cell) -> Bool {
       every controller in 0..seats.size { seats[controller].candidate <= rival[controller] }
     }
   }
+}
+
+// Every pass of the token is paid for by one of these steps, of which there are only so many: a
+// candidate is found to hold through a later event, a controller runs out, or after that, one more
+// history is vouched for.
+pub spec fn Token.progress(self, cell: Cell) -> Int {
+  events_covered(@seats, cell)
+    + if @exhausted is none { 0 } else { 1 + @is_complete.count(is_complete => is_complete) }
+}
+
+spec fn events_covered(seats: [Seat], cell: Cell) -> Int {
+  range_list(0, seats.size).sum(controller => covered_at(seats, cell, controller))
+}
+
+spec fn covered_at(seats: [Seat], cell: Cell, controller: Int) -> Int {
+  seat = seats.get(controller) else return 0
+  min(seat.held_through, cell.events_at(controller).size) + 1
+}
+
+pub proof fn progress_is_limited(token: Token, cell: Cell) {
+  about token.progress(cell)
+
+  require token.agrees_with(cell)
+
+  claim token.progress(cell) <= max_passes(cell)
+}
+
+proof fn covers_more(before: [Seat], after: [Seat], cell: Cell, controller: Size) {
+  require controller < before.size == after.size
+  require every peer in 0..before.size {
+    peer == controller or before[peer].held_through == after[peer].held_through
+  }
+
+  require before[controller].held_through
+    < min(after[controller].held_through, cell.events_at(controller).size)
+  claim events_covered(before, cell) < events_covered(after, cell)
+
+  sum_differs_at(
+    range_list(0, before.size),
+    controller,
+    peer => covered_at(before, cell, peer),
+    peer => covered_at(after, cell, peer),
+  )
 }
