@@ -19,6 +19,11 @@ pub data Faults {
   unplugged: Set<Size> = Set(),  // These monitors can neither send nor receive.
 }
 
+// Whether no packet can ever get from one of these monitors to the other.
+pub spec fn Faults.sever(self, from: Size, to: Size) -> Bool {
+  @loss == 100 or @unplugged.has(from) or @unplugged.has(to)
+}
+
 pub type Occurrence =
   | step(controller: Size)
   | record(controller: Size)  // Its oldest undelivered record reaches its monitor.
@@ -33,7 +38,7 @@ data Scheduled { time: Int, order: Int, occurrence: Occurrence }
 fn is_sooner(a: Scheduled, b: Scheduled) -> Bool { (a.time, a.order) < (b.time, b.order) }
 
 pub type Network {
-  faults: Faults,
+  pub readonly faults: Faults,
   rng: random.Rng,
   schedule: Heap<Scheduled> = Heap(),
   scheduled_count: Int = 0,
@@ -47,6 +52,8 @@ pub spec fn Network.is_pending(self, occurrence: Occurrence) -> Bool {
 pub fn Network.new(take faults: Faults) -> Network {
   claim every occurrence: Occurrence { not result.is_pending(occurrence) }
 
+  claim identical(result.faults, old faults)
+
   rng = random.new(faults.seed)
   Network { faults, rng }
 }
@@ -56,6 +63,15 @@ pub fn Network.next(edit self) -> Occurrence? {
   claim if result is some(occurrence) { (old self).is_pending(occurrence) }
   claim every other: Occurrence {
     if @is_pending(other) { (old self).is_pending(other) }
+  }
+
+  // Nothing that's scheduled is forgotten.
+  claim if result is none {
+    every other: Occurrence { not @is_pending(other) }
+  }
+
+  claim every other: Occurrence {
+    if (old self).is_pending(other) { @is_pending(other) or result == other }
   }
 
   Scheduled { time, occurrence, .. } = try @schedule.pop(is_sooner)
@@ -78,6 +94,14 @@ pub fn Network.send(edit self, packet: Packet) -> Fate {
     if @is_pending(other) {
       (old self).is_pending(other) or other == :packet(packet) or other is :timeout(_, _)
     }
+  }
+
+  claim every other: Occurrence {
+    if (old self).is_pending(other) { @is_pending(other) }
+  }
+
+  claim if packet.body is :token(_) and not @faults.sever(packet.from, packet.to) {
+    @is_pending(:timeout(packet.from, packet.hop))
   }
 
   // A monitor would resend for ever. Where no try can succeed, its timer is left out so that the

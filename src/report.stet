@@ -10,6 +10,8 @@ import ./vector_clock { VectorClock }
 type Report { cell: read Cell, simulation: read Simulation }
 
 pub fn text(cell: Cell, simulation: Simulation) -> Text {
+  proved require simulation.has_one_token()
+
   report = Report { cell, simulation }
   verdict = match simulation.outcome() {
     :decided(:overlap(indexes)) => report.overlap(indexes)

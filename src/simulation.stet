@@ -1,5 +1,5 @@
 // Runs a cell's controllers and their monitors side by side, until nothing more can happen.
-part proofs/simulation, proofs/one_token
+part proofs/simulation, proofs/one_token, proofs/no_stall
 
 import ./cell { Cell }
 import ./controller { Controller }
@@ -42,6 +42,13 @@ pub fn run_observed(
   // The token doesn't go round for ever.
   claim every monitor in result.monitors { monitor.hop <= max_passes(cell) }
 
+  // A run ends with a verdict, unless a history is missing or a link carries nothing at all.
+  claim match result.outcome() {
+    :decided(_) => true
+    :waiting(at) => not result.monitors[at].history.is_complete
+    :undelivered(from, to) => (old faults).sever(from, to)
+  }
+
   count = cell.scripts.size
   var simulation = Simulation {
     cuts,
@@ -53,25 +60,37 @@ pub fn run_observed(
 
   for number in 0..count {
     invariant simulation.agrees_with(cell) and simulation.is_kept_by(0)
+    invariant simulation.keeps_token_moving([])
+    invariant identical(simulation.network.faults, old faults)
 
     simulation.network.soon(:step(number))
   }
 
   while simulation.network.next() is some(occurrence) {
     invariant simulation.agrees_with(cell) and simulation.has_one_token()
+    invariant simulation.keeps_token_moving([])
+    invariant identical(simulation.network.faults, old faults)
 
     is_resend = occurrence is :timeout(_, _)
     packets = simulation.handle(cell, occurrence)
-    for packet in packets {
+    for at, packet in packets {
       invariant simulation.agrees_with(cell)
       invariant every each in packets { could_send(simulation.monitors, cell, each) }
       invariant simulation.has_one_token_with(packets)
+      invariant simulation.keeps_token_moving(packets[at..])
+      invariant identical(simulation.network.faults, old faults)
 
       fate = simulation.network.send(packet)
       if is_resend { simulation.resend_count += 1 }
       if fate is :lost { simulation.loss_count += 1 }
       observe(Transmission { time: simulation.network.now, packet, is_resend, fate })
     }
+  }
+
+  prove every number, monitor in simulation.monitors {
+    simulation.keeps_moving_at(number, [])
+      and if monitor.custody is :passing(to, _) { (old faults).sever(number, to) }
+      and if monitor.custody is :holding(_) { not monitor.history.is_complete }
   }
 
   simulation
@@ -87,6 +106,12 @@ fn Simulation.handle(edit self, cell: Cell, take occurrence: Occurrence) -> List
   }
 
   claim @has_one_token_with(result)
+  proved require every number, monitor in @monitors {
+    @keeps_moving_at(number, [])
+      or (occurrence == :timeout(number, monitor.hop) and monitor.custody is :passing(_, _))
+  }
+
+  claim @keeps_token_moving(result) and identical(@network.faults, old @network.faults)
 
   match take occurrence {
     :step(number) => {
@@ -120,6 +145,9 @@ fn Simulation.handle(edit self, cell: Cell, take occurrence: Occurrence) -> List
 }
 
 pub fn Simulation.outcome(self) -> Outcome {
+  proved require @has_one_token()
+
+  claim never panics
   claim every cell: Cell {
     if @agrees_with(cell) and result is :decided(verdict) { verdict.is_right(cell) }
   }
@@ -132,14 +160,12 @@ pub fn Simulation.outcome(self) -> Outcome {
   }
 
   // It's read from the one monitor that has the token, so no other has a verdict of its own.
-  claim if @has_one_token() {
-    every number, monitor in @monitors {
-      has_token(@monitors, number) == match result {
-        :decided(verdict) => monitor.custody == :decided(verdict)
-        :waiting(at) => number == at and monitor.custody is :holding(_)
-        :undelivered(from, to) =>
-          number == from and monitor.custody is :passing(next, _) and next == to
-      }
+  claim every number, monitor in @monitors {
+    has_token(@monitors, number) == match result {
+      :decided(verdict) => monitor.custody == :decided(verdict)
+      :waiting(at) => number == at and monitor.custody is :holding(_)
+      :undelivered(from, to) =>
+        number == from and monitor.custody is :passing(next, _) and next == to
     }
   }
 
