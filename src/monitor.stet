@@ -21,6 +21,13 @@ pub type Custody =
 // An interval that was ruled out, because it ended before `successor` began.
 pub data Discard { interval: IntervalId, successor: IntervalId, hop: Size }
 
+pub spec fn Discard.is_true(self, cell: Cell) -> Bool {
+  Discard { interval, successor, .. } = self
+  interval.controller != successor.controller
+    and successor.index < cell.interval_count(successor.controller)
+    and cell.ends_before(interval.controller, interval.index, successor.controller, successor.index)
+}
+
 pub type Monitor {
   pub readonly number: Size,
   pub readonly history: History = History.new(),
@@ -44,12 +51,15 @@ spec fn is_on_course(token: Token, cell: Cell, to: Size, hop: Size) -> Bool {
 // makes one disagree, whenever and however often it comes. So no network fault can cause a wrong
 // verdict.
 pub spec fn Monitor.agrees_with(self, cell: Cell) -> Bool {
-  @history.is_record_of(cell, @number) and @hop <= max_passes(cell) and match @custody {
-    :elsewhere => true
-    :holding(token) => is_on_course(token, cell, @number, @hop)
-    :passing(to, token) => is_on_course(token, cell, to, @hop)
-    :decided(verdict) => verdict.is_right(cell)
-  }
+  @history.is_record_of(cell, @number)
+    and @hop <= max_passes(cell)
+    and every discard in @discards { discard.is_true(cell) }
+    and match @custody {
+      :elsewhere => true
+      :holding(token) => is_on_course(token, cell, @number, @hop)
+      :passing(to, token) => is_on_course(token, cell, to, @hop)
+      :decided(verdict) => verdict.is_right(cell)
+    }
 }
 
 // Whether the token here, or the all clear that came of it, takes a history to be complete.
@@ -170,6 +180,12 @@ fn Monitor.use_token(edit self) -> List<Packet> {
 }
 
 fn Monitor.note_discards(edit self, token: Token) {
+  claim every cell: Cell {
+    if token.agrees_with(cell) and every discard in old @discards { discard.is_true(cell) } {
+      every discard in @discards { discard.is_true(cell) }
+    }
+  }
+
   seat = token.seats.get(@number) else return
   for index in @discards.size..seat.candidate {
     successor = seat.heard_by else panic("an interval was discarded that nobody had heard of")

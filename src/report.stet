@@ -1,6 +1,7 @@
 // Puts a finished simulation into words, which point to lines of the cell's file.
 import ./cell { Cell }
 import ./controller { trace_news }
+import ./evidence
 import ./history { Interval }
 import ./monitor { Discard }
 import ./simulation { Simulation, Transmission }
@@ -10,7 +11,7 @@ import ./vector_clock { VectorClock }
 type Report { cell: read Cell, simulation: read Simulation }
 
 pub fn text(cell: Cell, simulation: Simulation) -> Text {
-  proved require simulation.has_one_token()
+  proved require simulation.agrees_with(cell) and simulation.has_one_token()
 
   report = Report { cell, simulation }
   verdict = match simulation.outcome() {
@@ -59,9 +60,12 @@ fn Report.overlap(self, indexes: [Size]) -> Text {
 }
 
 fn Report.all_clear(self, exhausted: Size) -> Text {
+  proved require @simulation.agrees_with(@cell)
+  proved require every monitor in @simulation.monitors { monitor.history.is_complete }
+
   conditions = List.filled_by(@cell.watched_count, controller => @condition(controller))
   var out = "ALL CLEAR: these can't all hold at once: {conditions.join(", ")}.\n"
-  for discard in @argument(exhausted) {
+  for discard in evidence.argument(@cell, @simulation, exhausted) {
     Discard { interval, successor, .. } = discard
     out.add("  {@describe(interval)} ended before {@describe(successor)} began:\n")
     end = @interval(interval).ended else panic("only an interval that ended is discarded")
@@ -78,22 +82,6 @@ fn Report.all_clear(self, exhausted: Size) -> Text {
   has_intervals = not @simulation.monitors[exhausted].history.intervals.is_empty()
   out
     + "There is no {if has_intervals { "other " } else { "" }}interval of {@condition(exhausted)}.\n"
-}
-
-// Returns the discards that it took to exhaust a controller, in the order that they were made. Each
-// depends on those of the intervals before its successor.
-fn Report.argument(self, exhausted: Size) -> List<Discard> {
-  discards = @simulation.monitors.flat_map(monitor => monitor.discards).sorted_by(each => each.hop)
-  var needed_counts = List.filled(@cell.watched_count, Size(0)), argument = List<Discard>()
-  needed_counts[exhausted] = @simulation.monitors[exhausted].discards.size
-  for discard in reverse discards {
-    if discard.interval.index >= needed_counts[discard.interval.controller] { continue }
-    argument.push(discard)
-    edit needed_count = needed_counts[discard.successor.controller]
-    needed_count = max(needed_count, discard.successor.index)
-  }
-
-  argument.reversed()
 }
 
 fn Report.undecided(self, reason: Str) -> Text {

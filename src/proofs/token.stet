@@ -27,6 +27,7 @@ spec fn has_witness(seats: [Seat], cell: Cell, controller: Size) -> Bool {
   witness.controller < seats.size
     and witness.controller != controller
     and witness.index <= seats[witness.controller].candidate
+    and witness.index < cell.interval_count(witness.controller)
     and seat.candidate <= cell.ended_by(controller, seat.heard)
     and every state: State {
       if cell.is_consistent(state) and cell.has_begun(state, witness.controller, witness.index) {

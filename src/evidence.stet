@@ -1,0 +1,78 @@
+// Finds what a report shows in support of a verdict.
+import ./cell { Cell }
+import ./monitor { Discard }
+import ./simulation { Simulation }
+
+// Whether a discard rules out this choice of one interval for each watched controller.
+spec fn rules_out(discard: Discard, chosen: [Size]) -> Bool {
+  chosen.get(discard.interval.controller) == discard.interval.index
+    and chosen.get(discard.successor.controller) is some(index)
+    and index >= discard.successor.index
+}
+
+// Returns the discards that it took to exhaust a controller, in the order that they were made. Each
+// depends on those of the intervals before its successor.
+pub fn argument(cell: Cell, simulation: Simulation, exhausted: Size) -> List<Discard> {
+  proved require simulation.agrees_with(cell)
+  proved require every monitor in simulation.monitors { monitor.history.is_complete }
+
+  claim every discard in result { discard.is_true(cell) }
+
+  // Together they rule out every combination. That rests on the check at the end.
+  claim every chosen: List<Size> {
+    if chosen.size == cell.watched_count
+        and every controller, index in chosen { index < cell.interval_count(controller) } {
+      any discard in result { rules_out(discard, chosen) }
+    }
+  }
+
+  discards = simulation.monitors.flat_map(monitor => monitor.discards).sorted_by(each => each.hop)
+  var needed_counts = List.filled(cell.watched_count, Size(0)), needed = List<Discard>()
+  needed_counts[exhausted] = simulation.monitors[exhausted].discards.size
+  for discard in reverse discards {
+    invariant every each in needed { each.is_true(cell) }
+
+    if discard.interval.index >= needed_counts[discard.interval.controller] { continue }
+    needed.push(discard)
+    edit needed_count = needed_counts[discard.successor.controller]
+    needed_count = max(needed_count, discard.successor.index)
+  }
+
+  needed.reverse()
+  interval_count = simulation.monitors[exhausted].history.intervals.size
+  if ruled_out_counts(needed, cell.watched_count)[exhausted] < interval_count {
+    panic("the all clear's argument has a gap")
+  }
+
+  needed
+}
+
+// Follows an argument as a reader would, and skips any step that the earlier ones don't lead up to.
+// Returns how many of each controller's first intervals that rules out.
+fn ruled_out_counts(discards: [Discard], watched_count: Size) -> List<Size> {
+  claim result.size == watched_count
+  claim every chosen: List<Size> {
+    if chosen.size == watched_count and not discards.any(discard => rules_out(discard, chosen)) {
+      every controller, count in result { count <= chosen[controller] }
+    }
+  }
+
+  var counts = List.filled(watched_count, Size(0))
+  for at, discard in discards {
+    invariant counts.size == watched_count
+    invariant every chosen: List<Size> {
+      if chosen.size == watched_count
+          and every each in discards[..at] { not rules_out(each, chosen) } {
+        every controller, count in counts { count <= chosen[controller] }
+      }
+    }
+
+    Discard { interval, successor, .. } = discard
+    if interval.index == counts[interval.controller]
+        and successor.index <= counts[successor.controller] {
+      counts[interval.controller] += 1
+    }
+  }
+
+  counts
+}

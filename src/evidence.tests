@@ -1,0 +1,18 @@
+import ./token { IntervalId }
+
+// Says that one of two controllers' intervals ended before one of the other's began.
+fn step(controller: Size, index: Size, later: Size) -> Discard {
+  successor = IntervalId { controller: 1 - controller, index: later }
+  Discard { interval: IntervalId { controller, index }, successor, hop: 0 }
+}
+
+test "an argument's steps count only if the earlier ones lead up to them" {
+  expect ruled_out_counts([step(0, 0, 0), step(1, 0, 1), step(0, 1, 1)], 2) == [2, 1]
+  expect ruled_out_counts([step(0, 0, 0), step(0, 1, 1)], 2) == [1, 0]
+  expect ruled_out_counts([step(0, 1, 0)], 2) == [0, 0]
+  expect ruled_out_counts([step(0, 0, 0), step(0, 0, 0)], 2) == [1, 0]
+}
+
+test "two steps that depend on each other rule nothing out" {
+  expect ruled_out_counts([step(0, 0, 1), step(1, 0, 1)], 2) == [0, 0]
+}
