@@ -16,6 +16,19 @@ pub data Receipt {
   clock: VectorClock,  // The receiver's, just afterward.
 }
 
+// Whether these are messages of the cell, each sent by the last one's receiver after it got that.
+pub spec fn is_chain(cell: Cell, chain: [read Receipt]) -> Bool {
+  every receipt in chain { receipt.is_true(cell) } and every at in 1..chain.size {
+    chain[at].message.from == chain[at - 1].message.to
+      and chain[at].sent_at > chain[at - 1].received_at
+  }
+}
+
+pub spec fn Receipt.is_true(self, cell: Cell) -> Bool {
+  cell.action(@message.from, @sent_at) == :send(@message)
+    and cell.action(@message.to, @received_at) == :receive(@message)
+}
+
 // What one step hands to the controller's monitor, and to the network.
 pub data Output { record: Record, envelope: Envelope? = none }
 
@@ -122,8 +135,30 @@ pub fn trace_news(
   event: Size,
   target: Size,
 ) -> List<read Receipt> {
+  claim every cell: Cell {
+    if all_follow(controllers, cell) and source != target and event >= 1 {
+      is_chain(cell, result)
+        and result.size > 0
+        and result[0].message.from == source
+        and result[0].sent_at >= event
+        and result[result.size - 1].message.to == target
+        and not cell.precedes(source, event, target, result[result.size - 1].received_at - 1)
+    }
+  }
+
   var chain = List<read Receipt>(), hearer = target
   while hearer != source {
+    invariant hearer == if chain.size == 0 { target } else { chain[chain.size - 1].message.from }
+    invariant every cell: Cell {
+      if all_follow(controllers, cell) and event >= 1 {
+        every at, receipt in chain {
+          receipt.is_true(cell)
+            and brings_news(cell, receipt, source, event)
+            and receipt.message.to == if at == 0 { target } else { chain[at - 1].message.from }
+        }
+      }
+    }
+
     receipts = controllers[hearer].receipts
     first = receipts.partition_point(receipt => receipt.clock.heard_of(source) < event)
     chain.push(receipts[first])

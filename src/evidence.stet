@@ -1,5 +1,6 @@
 // Finds what a report shows in support of a verdict.
 import ./cell { Cell }
+import ./controller { Receipt, is_chain, trace_news }
 import ./monitor { Discard }
 import ./simulation { Simulation }
 
@@ -75,4 +76,27 @@ fn ruled_out_counts(discards: [Discard], watched_count: Size) -> List<Size> {
   }
 
   counts
+}
+
+// Returns the messages that make a discarded interval end before its successor begins.
+pub fn messages(cell: Cell, simulation: Simulation, discard: Discard) -> List<read Receipt> {
+  proved require simulation.agrees_with(cell) and discard.is_true(cell)
+
+  claim is_chain(cell, result)
+
+  // The first is sent after the interval has ended.
+  claim result.first() is some(first)
+    and first.message.from == discard.interval.controller
+    and discard.interval.index < cell.ended_by(first.message.from, first.sent_at)
+
+  // The last is received before the successor has begun.
+  claim result.last() is some(last)
+    and last.message.to == discard.successor.controller
+    and discard.successor.index >= cell.begun_by(last.message.to, last.received_at - 1)
+
+  Discard { interval, successor, .. } = discard
+  history = simulation.monitors[interval.controller].history
+  end = history.intervals[interval.index].ended
+    else panic("only an interval that ended is discarded")
+  trace_news(simulation.controllers, interval.controller, end, successor.controller)
 }

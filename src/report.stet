@@ -1,6 +1,5 @@
 // Puts a finished simulation into words, which point to lines of the cell's file.
 import ./cell { Cell }
-import ./controller { trace_news }
 import ./evidence
 import ./history { Interval }
 import ./monitor { Discard }
@@ -68,10 +67,7 @@ fn Report.all_clear(self, exhausted: Size) -> Text {
   for discard in evidence.argument(@cell, @simulation, exhausted) {
     Discard { interval, successor, .. } = discard
     out.add("  {@describe(interval)} ended before {@describe(successor)} began:\n")
-    end = @interval(interval).ended else panic("only an interval that ended is discarded")
-    for receipt in trace_news(
-      @simulation.controllers, interval.controller, end, successor.controller,
-    ) {
+    for receipt in evidence.messages(@cell, @simulation, discard) {
       message = receipt.message
       out.add("    {@name(message.from)} -> {@name(message.to)}: {message.label}")
       out.add(" (sent at line {@line(message.from, receipt.sent_at)},")

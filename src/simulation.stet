@@ -2,7 +2,7 @@
 part proofs/simulation, proofs/one_token, proofs/no_stall
 
 import ./cell { Cell }
-import ./controller { Controller }
+import ./controller { Controller, all_follow }
 import ./history { Record }
 import ./monitor { Monitor, Packet }
 import ./network { Fate, Faults, Network, Occurrence }

@@ -6,6 +6,35 @@ pub spec fn Controller.follows(self, cell: Cell) -> Bool {
     and @knows_at_most(@number, @event_count())
     and (not @is_finished or @event_count() == cell.events_at(@number).size)
     and every message, stamp in @inbox { is_stamp_of(cell, message, stamp) }
+    and every source: Size {
+      source == @number
+        or @clock.heard_of(source) == heard_before(@receipts, @receipts.size, source)
+    }
+    and every at, receipt in @receipts {
+      receipt.is_true(cell) and receipt.message.to == @number and every source: Size {
+        every event in heard_before(@receipts, at, source) + 1..=receipt.clock.heard_of(source) {
+          source == @number or brings_news(cell, receipt, source, event)
+        }
+      }
+    }
+}
+
+pub spec fn all_follow(controllers: [Controller], cell: Cell) -> Bool {
+  every number, controller in controllers {
+    controller.number == number and controller.follows(cell)
+  }
+}
+
+// What a controller had heard of another's events before one of its receipts.
+spec fn heard_before(receipts: [Receipt], at: Int, source: Size) -> Int {
+  if 1 <= at <= receipts.size { receipts[at - 1].clock.heard_of(source) } else { 0 }
+}
+
+// Whether the message's sender had heard of an event, and its receiver hadn't until then.
+spec fn brings_news(cell: Cell, receipt: Receipt, source: Size, event: Int) -> Bool {
+  cell.precedes(source, event, receipt.message.from, receipt.sent_at)
+    and (receipt.message.from != source or event <= receipt.sent_at)
+    and not cell.precedes(source, event, receipt.message.to, receipt.received_at - 1)
 }
 
 // Whether nothing here, even in the inbox, tells of more than `count` of a peer's events.

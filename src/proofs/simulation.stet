@@ -5,9 +5,7 @@ pub spec fn Simulation.agrees_with(self, cell: Cell) -> Bool {
   @controllers.size == cell.scripts.size
     and @monitors.size == cell.scripts.size
     and @undelivered_records.size == cell.scripts.size
-    and every number, controller in @controllers {
-      controller.number == number and controller.follows(cell)
-    }
+    and all_follow(@controllers, cell)
     and every number, monitor in @monitors {
       monitor.number == number and monitor.agrees_with(cell)
     }
