@@ -1,8 +1,29 @@
 // Finds what a report shows in support of a verdict.
-import ./cell { Cell }
+import ./cell { Cell, State }
 import ./controller { Receipt, is_chain, trace_news }
 import ./monitor { Discard }
 import ./simulation { Simulation }
+
+// Returns where each controller has to pause for an overlap's intervals to hold at once.
+pub fn pauses(cell: Cell, simulation: Simulation, indexes: [Size]) -> State {
+  proved require simulation.agrees_with(cell) and cell.is_overlap(indexes)
+
+  claim cell.is_consistent(result)
+  claim every controller, index in indexes {
+    cell.has_begun(result, controller, index) and not cell.has_ended(result, controller, index)
+  }
+
+  var state = State.new()
+  for controller, index in indexes {
+    invariant cell.is_consistent(state)
+    invariant every peer in 0..controller { cell.has_begun(state, peer, indexes[peer]) }
+    invariant every peer in 0..indexes.size { not cell.has_ended(state, peer, indexes[peer]) }
+
+    state.merge(simulation.monitors[controller].history.intervals[index].began)
+  }
+
+  state
+}
 
 // Whether a discard rules out this choice of one interval for each watched controller.
 spec fn rules_out(discard: Discard, chosen: [Size]) -> Bool {

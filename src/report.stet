@@ -5,7 +5,6 @@ import ./history { Interval }
 import ./monitor { Discard }
 import ./simulation { Simulation, Transmission }
 import ./token { IntervalId }
-import ./vector_clock { VectorClock }
 
 type Report { cell: read Cell, simulation: read Simulation }
 
@@ -41,13 +40,12 @@ pub fn trace_line(cell: Cell, sent: Transmission) -> Text {
 }
 
 fn Report.overlap(self, indexes: [Size]) -> Text {
-  var out = "POSSIBLE OVERLAP: no messages keep these apart.\n", state = VectorClock.new()
-  for controller, index in indexes {
-    id = IntervalId { controller, index }
-    out.add("  {@describe(id)}\n")
-    state.merge(@interval(id).began)
-  }
+  proved require @simulation.agrees_with(@cell) and @cell.is_overlap(indexes)
 
+  var out = "POSSIBLE OVERLAP: no messages keep these apart.\n"
+  for controller, index in indexes { out.add("  {@describe(IntervalId { controller, index })}\n") }
+
+  state = evidence.pauses(@cell, @simulation, indexes)
   out.add("They all hold at once if each controller gets this far and pauses:\n")
   for controller in 0..@cell.scripts.size {
     event = state.heard_of(controller)
