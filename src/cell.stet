@@ -28,7 +28,7 @@ pub type Cell { pub readonly scripts: List<Script>, pub readonly watched_count: 
   claim 1 <= @watched_count <= @scripts.size
   claim every number, script in @scripts { script.has_sound_messages(number) }
 
-// Each message names the right controller, and none is sent twice, so a receive has only one send.
+// Each message names the right controller, and none is sent twice or received twice.
 pub spec fn Script.has_sound_messages(self, number: Int) -> Bool {
   every at, event in @events {
     match event.action {
@@ -36,6 +36,7 @@ pub spec fn Script.has_sound_messages(self, number: Int) -> Bool {
       :send(message) => message.from == number
         and every earlier in 0..at { @events[earlier].action != event.action }
       :receive(message) => message.to == number
+        and every earlier in 0..at { @events[earlier].action != event.action }
     }
   }
 }
@@ -76,7 +77,11 @@ pub type Parser {
   claim every number, script in @scripts { script.has_sound_messages(number) }
   claim every script in @scripts {
     every event in script.events {
-      if event.action is :send(message) { is_counted(message, @sends) }
+      match event.action {
+        :on | :off => true
+        :send(message) => is_counted(message, @sends)
+        :receive(message) => is_counted(message, @receives)
+      }
     }
   }
 

@@ -69,6 +69,13 @@ pub fn Controller.deliver(edit self, take envelope: Envelope) {
     }
   }
 
+  claim every cell: Cell {
+    every message: Message {
+      @has_got(cell, message)
+        == ((old self).has_got(cell, message) or message == old envelope.message)
+    }
+  }
+
   Envelope { message, stamp } = take envelope
   @inbox[message] = stamp
 }
@@ -86,6 +93,21 @@ pub fn Controller.step(edit self, script: Script) -> Output? {
           output.record.is_true(cell, @number, @record_count())
             and if output.envelope is some(envelope) { envelope.is_true(cell) }
         }
+    }
+  }
+
+  // It only stops when it has to, hands over each message that it sends, and loses none.
+  claim every cell: Cell {
+    if cell.scripts.get(@number) == script and (old self).follows(cell) {
+      every message: Message {
+        (@has_got(cell, message) or not (old self).has_got(cell, message))
+          and if cell.action(@number, @event_count()) == :send(message)
+              and @event_count() > (old self).event_count() {
+                result is some(output)
+                  and output.envelope is some(envelope)
+                  and envelope.message == message
+              }
+      } and (result is not none or @is_idle(cell))
     }
   }
 

@@ -49,9 +49,15 @@ pub spec fn Network.is_pending(self, occurrence: Occurrence) -> Bool {
   any scheduled in @schedule.items() { scheduled.occurrence == occurrence }
 }
 
+// How many of a controller's records are due to reach its monitor.
+pub spec fn Network.records_due(self, controller: Size) -> Int {
+  @schedule.items().count(scheduled => scheduled.occurrence == :record(controller))
+}
+
 pub fn Network.new(take faults: Faults) -> Network {
   claim every occurrence: Occurrence { not result.is_pending(occurrence) }
 
+  claim every controller: Size { result.records_due(controller) == 0 }
   claim identical(result.faults, old faults)
 
   rng = random.new(faults.seed)
@@ -74,6 +80,12 @@ pub fn Network.next(edit self) -> Occurrence? {
     if (old self).is_pending(other) { @is_pending(other) or result == other }
   }
 
+  claim every controller: Size {
+    @records_due(controller)
+        == (old self).records_due(controller) - Int(result == :record(controller))
+      and (result is not none or @records_due(controller) == 0)
+  }
+
   Scheduled { time, occurrence, .. } = try @schedule.pop(is_sooner)
   @now = time
   occurrence
@@ -82,6 +94,11 @@ pub fn Network.next(edit self) -> Occurrence? {
 pub fn Network.soon(edit self, take occurrence: Occurrence) {
   claim every other: Occurrence {
     @is_pending(other) == ((old self).is_pending(other) or other == old occurrence)
+  }
+
+  claim every controller: Size {
+    @records_due(controller)
+      == (old self).records_due(controller) + Int(old occurrence == :record(controller))
   }
 
   @after(@rng.between(1, max_delay), occurrence)
@@ -104,6 +121,10 @@ pub fn Network.send(edit self, packet: Packet) -> Fate {
     @is_pending(:timeout(packet.from, packet.hop))
   }
 
+  claim every controller: Size {
+    @records_due(controller) == (old self).records_due(controller)
+  }
+
   // A monitor would resend for ever. Where no try can succeed, its timer is left out so that the
   // simulation ends, which changes no verdict.
   if @is_severed(packet) { return :lost }
@@ -123,6 +144,11 @@ fn Network.is_severed(self, packet: Packet) -> Bool {
 fn Network.after(edit self, delay: Int, take occurrence: Occurrence) {
   claim every other: Occurrence {
     @is_pending(other) == ((old self).is_pending(other) or other == old occurrence)
+  }
+
+  claim every controller: Size {
+    @records_due(controller)
+      == (old self).records_due(controller) + Int(old occurrence == :record(controller))
   }
 
   @scheduled_count += 1

@@ -1,8 +1,8 @@
 // Runs a cell's controllers and their monitors side by side, until nothing more can happen.
 part proofs/simulation, proofs/one_token, proofs/no_stall
 
-import ./cell { Cell }
-import ./controller { Controller, all_follow }
+import ./cell { Cell, Message }
+import ./controller { Controller, Envelope, all_follow }
 import ./history { Record }
 import ./monitor { Monitor, Packet }
 import ./network { Fate, Faults, Network, Occurrence }
@@ -27,6 +27,23 @@ pub type Simulation {
 // A packet that a monitor sent, and what the network did with it.
 pub data Transmission { time: Int, packet: Packet, is_resend: Bool, fate: Fate }
 
+// A history may only be missing if it was cut, its script has no end, or its controller waits for a
+// message that was never sent.
+pub spec fn Simulation.explains_missing_history(
+  self,
+  cell: Cell,
+  cuts: Cuts,
+  number: Size,
+) -> Bool {
+  monitor = @monitors.get(number) else return false
+  script = cell.scripts.get(number) else return false
+  recorded = monitor.history.event_count
+  if not script.has_end or (cuts.get(number) is some(cut) and recorded >= cut) { return true }
+  some(:receive(message)) = cell.action(number, recorded + 1) else return false
+  sender = @controllers.get(message.from) else return true
+  not cell.has_sent(message, sender.event_count())
+}
+
 pub fn run(cell: Cell, take faults: Faults, take cuts: Cuts) -> Simulation {
   run_observed(cell, faults, cuts, _ => {})
 }
@@ -49,6 +66,10 @@ pub fn run_observed(
     :undelivered(from, to) => (old faults).sever(from, to)
   }
 
+  claim every number, monitor in result.monitors {
+    monitor.history.is_complete or result.explains_missing_history(cell, old cuts, number)
+  }
+
   count = cell.scripts.size
   var simulation = Simulation {
     cuts,
@@ -60,25 +81,22 @@ pub fn run_observed(
 
   for number in 0..count {
     invariant simulation.agrees_with(cell) and simulation.is_kept_by(0)
-    invariant simulation.keeps_token_moving([])
-    invariant identical(simulation.network.faults, old faults)
+    invariant simulation.has_settings(old faults, old cuts)
+    invariant every each in 0..number { simulation.network.is_pending(:step(each)) }
+    invariant every each: Size { simulation.network.records_due(each) == 0 }
 
     simulation.network.soon(:step(number))
   }
 
   while simulation.network.next() is some(occurrence) {
-    invariant simulation.agrees_with(cell) and simulation.has_one_token()
-    invariant simulation.keeps_token_moving([])
-    invariant identical(simulation.network.faults, old faults)
+    invariant simulation.is_ready_to_send(cell, [])
+    invariant simulation.has_settings(old faults, old cuts)
 
     is_resend = occurrence is :timeout(_, _)
     packets = simulation.handle(cell, occurrence)
     for at, packet in packets {
-      invariant simulation.agrees_with(cell)
-      invariant every each in packets { could_send(simulation.monitors, cell, each) }
-      invariant simulation.has_one_token_with(packets)
-      invariant simulation.keeps_token_moving(packets[at..])
-      invariant identical(simulation.network.faults, old faults)
+      invariant simulation.is_ready_to_send(cell, packets[at..])
+      invariant simulation.has_settings(old faults, old cuts)
 
       fate = simulation.network.send(packet)
       if is_resend { simulation.resend_count += 1 }
@@ -87,31 +105,16 @@ pub fn run_observed(
     }
   }
 
-  prove every number, monitor in simulation.monitors {
-    simulation.keeps_moving_at(number, [])
-      and if monitor.custody is :passing(to, _) { (old faults).sever(number, to) }
-      and if monitor.custody is :holding(_) { not monitor.history.is_complete }
-  }
-
+  proof nothing_is_left_undone(simulation, cell)
   simulation
 }
 
 // Returns the packets that a monitor sends in response.
 fn Simulation.handle(edit self, cell: Cell, take occurrence: Occurrence) -> List<Packet> {
-  proved require @agrees_with(cell) and @allows(cell, occurrence)
-  claim @agrees_with(cell) and every packet in result { could_send(@monitors, cell, packet) }
-  proved require any keeper in 0..@monitors.size {
-    @is_kept_by(keeper)
-      and if occurrence is :packet(packet) { is_in_turn(@monitors, keeper, packet) }
-  }
+  proved require @is_ready_to_handle(cell, occurrence)
 
-  claim @has_one_token_with(result)
-  proved require every number, monitor in @monitors {
-    @keeps_moving_at(number, [])
-      or (occurrence == :timeout(number, monitor.hop) and monitor.custody is :passing(_, _))
-  }
-
-  claim @keeps_token_moving(result) and identical(@network.faults, old @network.faults)
+  claim @is_ready_to_send(cell, result)
+  claim @has_settings(old @network.faults, old @cuts)
 
   match take occurrence {
     :step(number) => {

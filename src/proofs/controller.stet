@@ -4,7 +4,11 @@ part of controller
 pub spec fn Controller.follows(self, cell: Cell) -> Bool {
   cell.is_clock_at(@clock, @number, @event_count())
     and @knows_at_most(@number, @event_count())
-    and (not @is_finished or @event_count() == cell.events_at(@number).size)
+    and if @is_finished {
+      cell.scripts.get(@number) is some(script)
+        and script.has_end
+        and @event_count() == script.events.size
+    }
     and every message, stamp in @inbox { is_stamp_of(cell, message, stamp) }
     and every source: Size {
       source == @number
@@ -50,4 +54,17 @@ spec fn is_stamp_of(cell: Cell, message: Message, stamp: VectorClock) -> Bool {
   sent_at = stamp.heard_of(message.from)
   cell.action(message.from, sent_at) == :send(message)
     and cell.is_clock_at(stamp, message.from, sent_at)
+}
+
+// Whether a message has reached this controller, whether or not its script has received it yet.
+pub spec fn Controller.has_got(self, cell: Cell, message: Message) -> Bool {
+  @inbox.has(message)
+    or any event in 1..=@event_count() { cell.action(@number, event) == :receive(message) }
+}
+
+// Whether it has nothing left to do, or needs a message that hasn't reached it.
+pub spec fn Controller.is_idle(self, cell: Cell) -> Bool {
+  script = cell.scripts.get(@number) else return false
+  action = cell.action(@number, @event_count() + 1) else return @is_finished == script.has_end
+  action is :receive(message) and not @has_got(cell, message)
 }

@@ -3,11 +3,7 @@ part of simulation
 
 // No monitor sits on the token with nothing to wait for, and one that's passing it on will try
 // again, or is about to send it now.
-spec fn Simulation.keeps_token_moving(self, unsent: [Packet]) -> Bool {
-  every number in 0..@monitors.size { @keeps_moving_at(number, unsent) }
-}
-
-spec fn Simulation.keeps_moving_at(self, number: Size, unsent: [Packet]) -> Bool {
+spec fn Simulation.keeps_token_moving(self, number: Size, unsent: [Packet]) -> Bool {
   monitor = @monitors.get(number) else return false
   match monitor.custody {
     :elsewhere | :decided(_) => true
@@ -20,5 +16,40 @@ spec fn Simulation.keeps_moving_at(self, number: Size, unsent: [Packet]) -> Bool
           and packet.to == to
           and packet.hop == monitor.hop
       }
+  }
+}
+
+// Every record, step and message that's due is on the schedule, apart from the one being handled.
+spec fn Simulation.keeps_controllers_moving(self, cell: Cell, handling: Occurrence?) -> Bool {
+  every number, records in @undelivered_records {
+    records.size == @network.records_due(number) + Int(handling == :record(number))
+  }
+    and every number, controller in @controllers {
+      controller.is_idle(cell) or @network.is_pending(:step(number)) or handling == :step(number)
+    }
+    and every message: Message {
+      if @controllers.get(message.from) is some(sender)
+          and @controllers.get(message.to) is some(receiver)
+          and cell.has_sent(message, sender.event_count()) {
+        receiver.has_got(cell, message) or any envelope: Envelope {
+          envelope.message == message
+            and (@network.is_pending(:envelope(envelope)) or handling == :envelope(envelope))
+        }
+      }
+    }
+}
+
+proof fn nothing_is_left_undone(simulation: Simulation, cell: Cell) {
+  require simulation.is_ready_to_send(cell, [])
+  require every occurrence: Occurrence { not simulation.network.is_pending(occurrence) }
+  require every number: Size { simulation.network.records_due(number) == 0 }
+
+  claim every number, monitor in simulation.monitors {
+    if monitor.custody is :passing(to, _) { simulation.network.faults.sever(number, to) }
+  }
+
+  claim every number, monitor in simulation.monitors {
+    monitor.history.is_complete
+      or simulation.explains_missing_history(cell, simulation.cuts, number)
   }
 }

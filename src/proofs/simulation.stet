@@ -1,6 +1,34 @@
 // What's true of a whole simulation between one occurrence and the next.
 part of simulation
 
+// All that holds while these packets are still to be handed to the network.
+spec fn Simulation.is_ready_to_send(self, cell: Cell, unsent: [Packet]) -> Bool {
+  @agrees_with(cell)
+    and every packet in unsent { could_send(@monitors, cell, packet) }
+    and @has_one_token_with(unsent)
+    and every number in 0..@monitors.size { @keeps_token_moving(number, unsent) }
+    and @keeps_controllers_moving(cell, none)
+}
+
+// The same, just after an occurrence has been taken off the schedule.
+spec fn Simulation.is_ready_to_handle(self, cell: Cell, occurrence: Occurrence) -> Bool {
+  @agrees_with(cell)
+    and @allows(cell, occurrence)
+    and any keeper in 0..@monitors.size {
+      @is_kept_by(keeper)
+        and if occurrence is :packet(packet) { is_in_turn(@monitors, keeper, packet) }
+    }
+    and every number, monitor in @monitors {
+      @keeps_token_moving(number, [])
+        or (occurrence == :timeout(number, monitor.hop) and monitor.custody is :passing(_, _))
+    }
+    and @keeps_controllers_moving(cell, occurrence)
+}
+
+spec fn Simulation.has_settings(self, faults: Faults, cuts: Cuts) -> Bool {
+  identical(@network.faults, faults) and identical(@cuts, cuts)
+}
+
 pub spec fn Simulation.agrees_with(self, cell: Cell) -> Bool {
   @controllers.size == cell.scripts.size
     and @monitors.size == cell.scripts.size
