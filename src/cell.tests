@@ -1,4 +1,6 @@
+import random
 import ./helpers { parse }
+import ./model { Step, Story, random_story }
 
 test "watched controllers come before relays, however they're declared" {
   cell = parse("relay plc\nwatch clamp  wide open # a comment\n\nwatch arm moving\nplc: end")
@@ -31,6 +33,53 @@ test "the nth receive of a label takes its nth send" {
     Event { action: :receive(go), line: 3 },
     Event { action: :receive(Message { ..go, repeat: 1 }), line: 7 },
   ]
+}
+
+// Returns a story's lines with its declarations in any order, and its controllers' events mixed.
+fn shuffled_lines(story: Story, edit rng: random.Rng) -> List<Text> {
+  text = story.text()
+  var lines = text.lines()[..story.steps.size].map(line => copy line)
+  rng.shuffle(edit lines)
+
+  var rest = text.lines()[story.steps.size..].map(line => copy line)
+  while rng.choice(rest) is some(line) {
+    speaker = "{line.cut(':').0}:"
+    lines.push(
+      rest.remove(rest.find_where(each => each.starts_with(speaker)) else panic("it's there"))
+    )
+  }
+
+  lines
+}
+
+// The proofs start from a Cell, so this is what ties them to the file.
+test "a file is read as it was written, however its lines are mixed" (seed: Int) {
+  var rng = random.new(seed)
+  story = random_story(edit rng).with_one_label()
+  lines = shuffled_lines(story, edit rng)
+  cell = parse(lines.join("\n"))
+  expect cell.watched_count == story.watched_count and cell.scripts.size == story.steps.size
+
+  // The story's number for each of the cell's controllers.
+  numbers = cell.scripts.map(script => Size(script.name[1..].to_int() else panic("not a name")))
+  for position, script in cell.scripts {
+    expect (position < cell.watched_count) == (numbers[position] < story.watched_count)
+    expect script.has_end
+    expect script.events.map(event => lines[event.line - 1])
+      == lines.filter(line => line.starts_with("{script.name}:") and not line.ends_with("end"))
+
+    steps = script.events.map(event => match event.action {
+      :on => Step.on
+      :off => Step.off
+      :send(message) => Step.send(numbers[message.to], 0)
+      :receive(message) => {
+        at = cell.scripts[message.from].events.find_where(sent => sent.action == :send(message))
+        Step.receive(numbers[message.from], 0, at else panic("every message is sent"))
+      }
+    })
+
+    expect steps == story.steps[numbers[position]]
+  }
 }
 
 fn mistake_in(text: [u8]) -> (Int, Mistake)? {

@@ -115,3 +115,43 @@ test "an overlap's pauses can be reached, and are inside the intervals that it n
 
   expect overlaps >= 100
 }
+
+test "an undecided report names each missing history, and why it's missing" {
+  var rng = random.new(5), reasons_seen = Map<Text, Int>()
+  for seed in 0..500 {
+    var story = random_story(edit rng), cuts = Map<Size, Size>()
+    shortened = rng.below(story.steps.size)
+    story.steps[shortened].truncate(rng.between(0, story.steps[shortened].size))
+    story.has_end[shortened] = false
+    if rng.chance(0.5) { cuts[rng.below(story.steps.size)] = rng.below(6) }
+
+    source = story.text()
+    cell = parse(source)
+    printed = text(cell, simulator.run(cell, Faults { seed, loss: 30 }, cuts))
+    if not printed.starts_with("UNDECIDED") { continue }
+
+    states = story.states()
+    var expected = List<Text>()
+    for number, steps in story.steps {
+      done = states.map(state => state[number]).max() else panic("there's a first state")
+      record_count = done + Int(done == steps.size and story.has_end[number])
+      if cuts.get(number) is some(cut) and cut < record_count {
+        expected.push("  c{number}'s history was cut after {cut.with_noun("event", "events")}")
+        reasons_seen.increment("cut")
+      } else if steps.get(done) is some(:receive(from, label, _)) {
+        at = source.lines().find("c{number}: receive m{label} from c{from}") else panic("no line")
+        expected.push(
+          "  c{number}'s history stops at line {at + 1}, as c{from} never sent m{label}"
+        )
+        reasons_seen.increment("stopped")
+      } else if not story.has_end[number] {
+        expected.push("  c{number}'s history has no end")
+        reasons_seen.increment("no end")
+      }
+    }
+
+    expect printed.cut_text("Token: ").0.lines()[1..].join("\n") == expected.join("\n")
+  }
+
+  expect reasons_seen.size == 3 and reasons_seen.all((_, count) => count >= 50)
+}
