@@ -80,15 +80,7 @@ fn ruled_out_counts(discards: [Discard], watched_count: Size) -> List<Size> {
   }
 
   var counts = List.filled(watched_count, Size(0))
-  for at, discard in discards {
-    invariant counts.size == watched_count
-    invariant every chosen: List<Size> {
-      if chosen.size == watched_count
-          and every each in discards[..at] { not rules_out(each, chosen) } {
-        every controller, count in counts { count <= chosen[controller] }
-      }
-    }
-
+  for discard in discards {
     Discard { interval, successor, .. } = discard
     if interval.index == counts[interval.controller]
         and successor.index <= counts[successor.controller] {

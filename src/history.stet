@@ -88,17 +88,6 @@ pub fn History.add(edit self, take record: Record) {
   claim @record_count() == (old self).record_count() + 1
   claim @is_complete == (old record is :complete)
 
-  prove every cell: Cell {
-    every controller: Size {
-      cell.begun_by(controller, @event_count + 1)
-          == cell.begun_by(controller, @event_count)
-            + Int(cell.action(controller, @event_count + 1) is some(:on))
-        and cell.ended_by(controller, @event_count + 1)
-          == cell.ended_by(controller, @event_count)
-            + Int(cell.action(controller, @event_count + 1) is some(:off))
-    }
-  }
-
   match take record {
     :began(clock) => {
       if @is_holding() { panic("the condition already holds") }

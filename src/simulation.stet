@@ -81,7 +81,6 @@ pub fn run_observed(
 
   for number in 0..count {
     invariant simulation.agrees_with(cell) and simulation.is_kept_by(0)
-    invariant simulation.has_settings(old faults, old cuts)
     invariant every each in 0..number { simulation.network.is_pending(:step(each)) }
     invariant every each: Size { simulation.network.records_due(each) == 0 }
 
@@ -96,7 +95,6 @@ pub fn run_observed(
     packets = simulation.handle(cell, occurrence)
     for at, packet in packets {
       invariant simulation.is_ready_to_send(cell, packets[at..])
-      invariant simulation.has_settings(old faults, old cuts)
 
       fate = simulation.network.send(packet)
       if is_resend { simulation.resend_count += 1 }

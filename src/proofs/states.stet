@@ -1,3 +1,4 @@
+// Facts about a cell's states, which the prover applies wherever their terms come up.
 part of cell
 
 pub proof fn begun_only_grows(cell: Cell, controller: Int, count: Int, more: Int) {
@@ -12,13 +13,6 @@ pub proof fn ended_only_grows(cell: Cell, controller: Int, count: Int, more: Int
   claim if count <= more {
     cell.ended_by(controller, count) <= cell.ended_by(controller, more)
   }
-}
-
-pub proof fn counts_next_event(cell: Cell, controller: Int, count: Size) {
-  claim cell.begun_by(controller, count + 1)
-    == cell.begun_by(controller, count) + Int(cell.action(controller, count + 1) is some(:on))
-  claim cell.ended_by(controller, count + 1)
-    == cell.ended_by(controller, count) + Int(cell.action(controller, count + 1) is some(:off))
 }
 
 // The intervals that hold in one state would be an overlap.
