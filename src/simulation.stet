@@ -70,6 +70,11 @@ pub fn run_observed(
     monitor.history.is_complete or result.explains_missing_history(cell, old cuts, number)
   }
 
+  // A monitor hears nothing past its cut, not even an `end` that comes next.
+  claim every number, monitor in result.monitors {
+    if (old cuts).get(number) is some(cut) { monitor.history.record_count() <= cut }
+  }
+
   count = cell.scripts.size
   var simulation = Simulation {
     cuts,
@@ -111,7 +116,13 @@ pub fn run_observed(
 fn Simulation.handle(edit self, cell: Cell, take occurrence: Occurrence) -> List<Packet> {
   proved require @is_ready_to_handle(cell, occurrence)
 
-  claim @is_ready_to_send(cell, result)
+  // These are the parts of `is_ready_to_send`, which are much quicker to prove one at a time.
+  claim every number in 0..cell.scripts.size { @passes_on_records(cell, number) }
+  claim @agrees_with(cell) and every packet in result { could_send(@monitors, cell, packet) }
+  claim @has_one_token_with(result)
+  claim every number in 0..@monitors.size { @keeps_token_moving(number, result) }
+  claim @keeps_controllers_moving(cell, none)
+
   claim @has_settings(old @network.faults, old @cuts)
 
   match take occurrence {

@@ -71,6 +71,7 @@ spec fn Simulation.passes_on_records(self, cell: Cell, number: Size) -> Bool {
   taken = @controllers[number].record_count() - records.size
   (history.record_count() == taken
       or (@cuts.get(number) is some(cut) and history.event_count >= cut))
+    and (@cuts.get(number) is not some(limit) or history.record_count() <= limit)
     and every at, record in records { record.is_true(cell, number, taken + at + 1) }
 }
 
