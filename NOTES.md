@@ -18,6 +18,8 @@
 4. The messages shown with an all clear were really sent, and really rule out every combination.
 5. Lost, repeated and late packets between monitors never change the verdict, as long as some get
    through.
+6. There's only ever one token, and it doesn't go round for ever. I'm left undecided only if a
+   history is missing, or a link carries nothing at all.
 
 ## Other rules
 - Only the monitors' packets are lost or duplicated. Controllers' messages are delayed and may

@@ -46,25 +46,50 @@ matters. Names and labels are single words, and `#` begins a comment.
 | `clamp: end` | Its history is complete. Without this line, the rest counts as missing. |
 
 ## What's proved, and what's tested
-Proved of each monitor's rules (src/token.stet and src/monitor.stet), for any recorded histories,
-and however packets are lost, repeated or reordered:
-- An overlap that a monitor announces has no interval that, by the vector clocks, ended before
-  another began. No overlap has an earlier interval at any controller. Both stay true however the
-  unseen part of a history goes on.
-- A monitor announces an all clear only if every history is complete and they permit no overlap.
-- A repeated token changes nothing at its monitor.
+The claims speak of a cell's events and messages, and not of its clocks. They consider every state
+in which no controller has received a message that hasn't been sent. One interval *must end before*
+another begins if it has ended in every such state where the other has begun. src/states.stet has
+the definitions.
+
+Proved of a whole run, for any cell that has been read, any cuts, any order of events, and however
+the monitors' packets are lost, repeated or delayed:
+- **An overlap is real, and the earliest.** None of its intervals must end before another begins,
+  and no overlap has an earlier interval at any controller. All of its conditions hold at the pauses
+  that are found for it. That stays true whatever was in the part of a history that was cut.
+- **An all clear is safe.** There's no state in which all of the conditions hold, every history has
+  an `end`, and every monitor has heard it. No monitor hears anything past its cut.
+- **The exit code agrees.** A run that gives 0 has a safe cell with every `end`, and one that gives 1
+  has a cell with an overlap.
+- **The clocks are exact.** Each counts all the events that messages force to come first, and no
+  others. Each monitor's intervals are its own controller's.
+- **There's always exactly one token,** and the outcome is read from the monitor that has it. A
+  repeated token changes nothing.
+- **The token can't go round for ever.** Not counting resends, it never makes more passes than the
+  watched controllers have events, plus two for each controller, plus one.
+- **A run that ends has a verdict, or a cause for having none.** Either the token is at a monitor
+  whose history is incomplete, or its next link is unplugged or loses everything. A history is only
+  incomplete if it was cut, has no `end`, or stops at a message that was never sent.
+- **An all clear's reasons are true.** Each discarded interval must end before its named successor
+  begins. Its messages are in the cell, and form a chain: the first is sent after that end, each
+  next one is sent by the last one's receiver after it arrived, and the last is received before that
+  beginning.
+
+The proofs stop there. They don't say that a run ends, since that takes a resend getting through by
+chance, or that it never panics or runs out of memory. Nor do they cover reading or printing text.
+
+Checked as it runs, by stopping the program, which no file should be able to cause:
+- An all clear's reasons rule out every combination. That's checked before each is printed. The
+  check is proved to be enough, but that the reasons always pass it is only tested.
+- A condition goes on and off in turn, and the clock in a controller's records never goes back.
 
 Only tested, mostly on thousands of random cells, against a model that visits every state that a
 cell could be in and has no vector clocks:
-- That a verdict is reached whenever the records allow one and packets can get through.
-- That the recorded intervals and their clocks match the file's events and messages.
-- That the simulator gives each monitor its own controller's records, and only packets that were
-  sent.
-- That the printed report matches the verdict, and that an all clear's messages are in the file and
-  rule out every combination.
-
-Checked as it runs: a monitor stops the program if its controller's records are out of turn, or the
-clock in them goes back. No file should be able to cause that.
+- That a file is read as it was written, with the nth receive of a label taking its nth send, and
+  that the options set the faults and cuts that they name.
+- That a run ends, even at 99% loss, and exits with the code for its verdict.
+- That with history missing, an overlap that the records already show is reported.
+- That the printed words and line numbers match the verdict, its pauses and its reasons, and that an
+  undecided report says which histories are missing, and why.
 
 A million events among three controllers take about 2 seconds and 300 MB. Memory grows with the
 number of events times the number of controllers.
