@@ -58,8 +58,8 @@ the monitors' packets are lost, repeated or delayed:
   that are found for it. That stays true whatever was in the part of a history that was cut.
 - **An all clear is safe.** There's no state in which all of the conditions hold, every history has
   an `end`, and every monitor has heard it. No monitor hears anything past its cut.
-- **The exit code agrees.** A run that gives 0 has a safe cell with every `end`, and one that gives 1
-  has a cell with an overlap.
+- **The exit code agrees.** A run that gives 0 has a safe cell with every `end`, and one that gives
+  1 has a cell with an overlap.
 - **The clocks are exact.** Each counts all the events that messages force to come first, and no
   others. Each monitor's intervals are its own controller's.
 - **There's always exactly one token,** and the outcome is read from the monitor that has it. A
