@@ -94,6 +94,15 @@ test "bad input is refused, with no verdict" with scenarios {
   })
 }
 
+test "events that follow a comment and a lone CR aren't dropped" with scenarios {
+  input = "watch clamp open\nwatch arm moving\narm: on\narm: end\n"
+    + "# Reload.\rclamp: on\rclamp: off\nclamp: end\n"
+  with_tool(() => {
+    expect run_command("-", input: input)
+      == refusal("line 5: this has a line break that isn't LF or CR LF")
+  })
+}
+
 test "a bad network changes the counts, and not the verdict" with scenarios {
   options = "--seed {each(-1, 2)} --loss {each(0, 90)} --duplicates {each(0, 100)}"
   with_tool(() => {
