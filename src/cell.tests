@@ -82,6 +82,39 @@ test "a file is read as it was written, however its lines are mixed" (seed: Int)
   }
 }
 
+// Everything else that Unicode says ends a line, and so an editor may show as one.
+const odd_endings: List<Text> = ["\r", "\u{b}", "\u{c}", "\u{85}", "\u{2028}", "\u{2029}"]
+
+// The last is in Windows-1252, where 0x85 is an ellipsis.
+const comments: List<List<u8>> = [
+  [],
+  concat(["#"]),
+  concat(["\t# c0: on "]),
+  concat([" # Tür\u{2026}"]),
+  ['#', 'T', 0xfc, 'r', 0x85],
+]
+
+test "no comment or line ending changes what a file says, unless it's refused" (seed: Int) {
+  var rng = random.new(seed)
+  text = random_story(edit rng).text()
+  lines = text.lines()
+  odd_line = rng.below(2 * lines.size)  // Half of the files have none.
+
+  var file = List<u8>()
+  for at, line in lines {
+    comment = comments[rng.below(comments.size)]
+    ending = rng.choice(if at == odd_line { odd_endings } else { ["\n", "\r\n", "\r\r\n"] })
+    file.extend(concat([line, comment, ending else panic("there are endings")]))
+  }
+
+  cell = parse(file) catch e {
+    expect e.line == odd_line + 1
+    return
+  }
+
+  expect cell == parse(text)
+}
+
 fn mistake_in(text: [u8]) -> (Int, Mistake)? {
   _ = parse(text) catch e { return (e.line, e.mistake) }
   none
