@@ -22,6 +22,8 @@
    history is missing, or a link carries nothing at all.
 
 ## Other rules
+- A line ends with LF or CR LF. Any other line break inside a line, such as a lone CR, is an error.
+  That goes for a comment too, where it could hide an event.
 - Only the monitors' packets are lost or duplicated. Controllers' messages are delayed and may
   overtake each other, and a controller's records reach its monitor late but in order.
 - A controller that waits for a message that's never sent stops there, as in a deadlock or after a

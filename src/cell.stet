@@ -45,6 +45,7 @@ pub fn Cell.find(self, name: Str) -> Size? { @scripts.find_where(script => scrip
 
 pub table Mistake     | message: Str {
   not_text            | "this isn't UTF-8 text, or has a control character"
+  odd_line_break      | "this has a line break that isn't LF or CR LF"
   bad_line            | "expected `watch NAME CONDITION`, `relay NAME` or `NAME: EVENT`"
   bad_event           | "expected on, off, end, `send LABEL to NAME` or `receive LABEL from NAME`"
   bad_name            | "a name can't contain `:` or `=`"
@@ -107,8 +108,13 @@ pub fn Parser.finish(take self) -> Cell {
   Cell { scripts: @scripts, watched_count: @watched_count }
 }
 
+// An editor may begin a new line at any of these, so a comment would hide what looks like an event.
+const odd_line_breaks: List<Text> = ["\r", "\u{b}", "\u{c}", "\u{85}", "\u{2028}", "\u{2029}"]
+
 fn Parser.read(edit self, bytes: [u8]) {
-  text = bytes.cut('#').0.utf8() else fail Mistake.not_text
+  line = bytes.trim()
+  text = line.cut('#').0.utf8() else fail Mistake.not_text
+  if odd_line_breaks.any(each => line.contains(each)) { fail Mistake.odd_line_break }
   words = text.words().list()
 
   // Names and labels are printed again, and mustn't be able to redraw the verdict.
