@@ -76,6 +76,22 @@ test "an undecided verdict says what's missing" with scenarios {
     """))
 }
 
+test "a label that was sent too few times isn't said to be never sent" with scenarios {
+  input = safe.replace("left: end", "left: receive go from plc\nleft: end")
+  with_tool(() => expect_verdict(run_command("-", input: input), 3, """
+    UNDECIDED: the token is waiting for more of left's history.
+      left's history stops at line 27, as plc sent go to left only once
+    """))
+}
+
+test "a label that went to the wrong controller isn't said to be never sent" with scenarios {
+  input = safe.replace("send release to clamp", "send release to left")
+  with_tool(() => expect_verdict(run_command("-", input: input), 3, """
+    UNDECIDED: the token is waiting for more of clamp's history.
+      clamp's history stops at line 10, as plc never sent release to clamp
+    """))
+}
+
 test "a file that's cut short at any byte is never an all clear" with scenarios {
   with_tool(() => {
     for size in 0..safe.trim_end().size {
