@@ -107,6 +107,14 @@ pub fn Story.states(self) -> List<List<Size>> {
   states
 }
 
+// Returns the state in which no controller can go any further.
+pub fn Story.furthest(self) -> List<Size> {
+  states = @states()
+  List.filled_by(@steps.size, number => {
+    states.map(state => state[number]).max() else panic("there's a first state")
+  })
+}
+
 // Returns each combination of intervals that could hold at once, in a state that the records reach.
 // `cuts` says where some controllers' records stop.
 pub fn Story.overlaps(self, cuts: Map<Size, Size>) -> Set<List<Size>> {

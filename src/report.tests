@@ -116,34 +116,49 @@ test "an overlap's pauses can be reached, and are inside the intervals that it n
   expect overlaps >= 100
 }
 
+// Returns the line that a controller's step is on, in a story's text.
+fn line_of(story: Story, controller: Size, step: Size) -> Int {
+  var lines = List<Int>()
+  for at, line in story.text().lines() {
+    if line.starts_with("c{controller}: ") { lines.push(at + 1) }
+  }
+
+  lines[step]
+}
+
 test "an undecided report names each missing history, and why it's missing" {
   var rng = random.new(5), reasons_seen = Map<Text, Int>()
-  for seed in 0..500 {
+  for seed in 0..2000 {
     var story = random_story(edit rng), cuts = Map<Size, Size>()
+    if rng.chance(0.7) { story = story.with_one_label() }
     shortened = rng.below(story.steps.size)
     story.steps[shortened].truncate(rng.between(0, story.steps[shortened].size))
     story.has_end[shortened] = false
     if rng.chance(0.5) { cuts[rng.below(story.steps.size)] = rng.below(6) }
 
-    source = story.text()
-    cell = parse(source)
+    cell = parse(story.text())
     printed = text(cell, simulator.run(cell, Faults { seed, loss: 30 }, cuts))
     if not printed.starts_with("UNDECIDED") { continue }
 
-    states = story.states()
+    furthest = story.furthest()
     var expected = List<Text>()
     for number, steps in story.steps {
-      done = states.map(state => state[number]).max() else panic("there's a first state")
+      done = furthest[number]
       record_count = done + Int(done == steps.size and story.has_end[number])
       if cuts.get(number) is some(cut) and cut < record_count {
         expected.push("  c{number}'s history was cut after {cut.with_noun("event", "events")}")
         reasons_seen.increment("cut")
       } else if steps.get(done) is some(:receive(from, label, _)) {
-        at = source.lines().find("c{number}: receive m{label} from c{from}") else panic("no line")
-        expected.push(
-          "  c{number}'s history stops at line {at + 1}, as c{from} never sent m{label}"
-        )
-        reasons_seen.increment("stopped")
+        sent = story.steps[from][..furthest[from]].count(step => step == :send(number, label))
+        reason = match sent {
+          0 => "never sent m{label} to c{number}"
+          1 => "sent m{label} to c{number} only once"
+          else => "sent m{label} to c{number} only {sent} times"
+        }
+
+        line = line_of(story, number, done)
+        expected.push("  c{number}'s history stops at line {line}, as c{from} {reason}")
+        reasons_seen.increment("stopped after {min(sent, 2)}")
       } else if not story.has_end[number] {
         expected.push("  c{number}'s history has no end")
         reasons_seen.increment("no end")
@@ -153,5 +168,5 @@ test "an undecided report names each missing history, and why it's missing" {
     expect printed.cut_text("Token: ").0.lines()[1..].join("\n") == expected.join("\n")
   }
 
-  expect reasons_seen.size == 3 and reasons_seen.all((_, count) => count >= 50)
+  expect reasons_seen.size == 5 and reasons_seen.all((_, count) => count >= 50)
 }
