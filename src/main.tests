@@ -70,9 +70,9 @@ test "an undecided verdict says what's missing" with scenarios {
   input = safe.replace("right: send parked to plc\nright: end\n", "")
   with_tool(() => expect_verdict(run_command("-", input: input), 3, """
     UNDECIDED: the token is waiting for more of clamp's history.
-      clamp's history stops at line 10, as plc never sent release
+      clamp's history stops at line 10, as plc never sent release to clamp
       right's history has no end
-      plc's history stops at line 19, as right never sent parked
+      plc's history stops at line 19, as right never sent parked to plc
     """))
 }
 

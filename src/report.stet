@@ -1,5 +1,5 @@
 // Puts a finished simulation into words, which point to lines of the cell's file.
-import ./cell { Cell }
+import ./cell { Cell, Message }
 import ./evidence
 import ./history { Interval }
 import ./monitor { Discard }
@@ -89,13 +89,24 @@ fn Report.undecided(self, reason: Str) -> Text {
     if history.event_count < done or (done == script.events.size and script.has_end) {
       out.add("was cut after {history.event_count.with_noun("event", "events")}\n")
     } else if script.events.get(done) is some(event) and event.action is :receive(message) {
-      out.add("stops at line {event.line}, as {@name(message.from)} never sent {message.label}\n")
+      out.add("stops at line {event.line}, as {@why_missing(message)}\n")
     } else {
       out.add("has no end\n")
     }
   }
 
   out
+}
+
+// Says why a controller waits for a message in vain. Any earlier ones with its label have come.
+fn Report.why_missing(self, message: Message) -> Text {
+  sender = @name(message.from)
+  sent = "sent {message.label} to {@name(message.to)}"
+  match message.repeat {
+    0 => "{sender} never {sent}"
+    1 => "{sender} {sent} only once"
+    else => "{sender} {sent} only {message.repeat.with_noun("time", "times")}"
+  }
 }
 
 fn Report.traffic(self) -> Text {

@@ -128,7 +128,7 @@ fn line_of(story: Story, controller: Size, step: Size) -> Int {
 
 test "an undecided report names each missing history, and why it's missing" {
   var rng = random.new(5), reasons_seen = Map<Text, Int>()
-  for seed in 0..2000 {
+  for seed in 0..3000 {
     var story = random_story(edit rng), cuts = Map<Size, Size>()
     if rng.chance(0.7) { story = story.with_one_label() }
     shortened = rng.below(story.steps.size)
