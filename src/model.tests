@@ -62,6 +62,28 @@ pub fn Story.with_one_label(self) -> Story {
   story
 }
 
+// Adds a message between any two places, even if it's awaited before it could be sent. If it is,
+// the controllers deadlock.
+pub fn Story.with_stray_message(self, edit rng: random.Rng) -> Story {
+  from = rng.below(@steps.size)
+  to = (from + rng.between(1, @steps.size - 1)) % @steps.size
+  sent_at = rng.between(0, @steps[from].size)
+
+  var story = copy self
+  for edit steps in story.steps {
+    for edit step in steps {
+      if step is :receive(sender, label, at) and sender == from and at >= sent_at {
+        step = :receive(sender, label, at + 1)
+      }
+    }
+  }
+
+  unused_label = 99
+  story.steps[from].insert(sent_at, :send(to, unused_label))
+  story.steps[to].insert(rng.between(0, @steps[to].size), :receive(from, unused_label, sent_at))
+  story
+}
+
 pub fn Story.text(self) -> Text {
   var text = ""
   for number in 0..@steps.size {
@@ -114,6 +136,8 @@ pub fn Story.furthest(self) -> List<Size> {
     states.map(state => state[number]).max() else panic("there's a first state")
   })
 }
+
+pub fn Story.stalls(self) -> Bool { @furthest() != @steps.map(steps => steps.size) }
 
 // Returns each combination of intervals that could hold at once, in a state that the records reach.
 // `cuts` says where some controllers' records stop.

@@ -90,8 +90,9 @@ test "an all clear's messages are in the file, and rule out every combination" {
 
 test "an overlap's pauses can be reached, and are inside the intervals that it names" {
   var rng = random.new(4), overlaps = 0
-  for seed in 0..1000 {
-    story = random_story(edit rng)
+  for seed in 0..2000 {
+    var story = random_story(edit rng)
+    if seed >= 1000 { story = story.with_stray_message(edit rng) }
     lines = report_on(story, seed)
     if not lines[0].starts_with("POSSIBLE OVERLAP") { continue }
 

@@ -74,6 +74,26 @@ test "with history missing, it finds what the records show, and is otherwise und
   expect hidden_overlaps >= 50 and hidden_all_clears >= 50
 }
 
+// The claims count a state beyond a deadlock as possible, so they would allow an overlap there.
+test "a deadlock is undecided, unless an overlap can be reached before it" {
+  var rng = random.new(6), overlaps = 0, undecided = 0
+  for _ in 0..3000 {
+    story = random_story(edit rng).with_stray_message(edit rng)
+    if not story.stalls() { continue }
+
+    outcome = outcome_of(story, random_faults(edit rng), Map())
+    if earliest(story.overlaps(Map())) is some(indexes) {
+      expect outcome == :decided(:overlap(indexes))
+      overlaps += 1
+    } else {
+      expect outcome is :waiting(_)
+      undecided += 1
+    }
+  }
+
+  expect overlaps >= 50 and undecided >= 50
+}
+
 test "an unplugged monitor never leads to an all clear, or to a wrong overlap" (seed: Int) {
   var rng = random.new(seed)
   story = random_story(edit rng)
