@@ -36,9 +36,7 @@ pub fn VectorClock.merge(edit self, other: VectorClock) {
 
 // Whether this clock has heard of every event that the other one has.
 pub fn VectorClock.includes(self, other: VectorClock) -> Bool {
-  claim if result {
-    every controller: Size { other.heard_of(controller) <= @heard_of(controller) }
-  }
+  claim result == every controller: Size { other.heard_of(controller) <= @heard_of(controller) }
 
   for controller, count in other.counts {
     if count > @heard_of(controller) { return false }
