@@ -110,7 +110,7 @@ fn Report.why_missing(self, message: Message) -> Text {
 }
 
 fn Report.traffic(self) -> Text {
-  passes = @simulation.monitors.map(monitor => monitor.hop).max() else 0
+  passes = @simulation.monitors.map(monitor => monitor.hop).max() else panic("there's a monitor")
   resends = @simulation.resend_count.with_noun("resend", "resends")
   losses = @simulation.loss_count.with_noun("packet", "packets")
   "Token: {passes.with_noun("pass", "passes")}, {resends}, {losses} lost.\n"
