@@ -3,13 +3,18 @@
 ## Open questions about the spec
 - **What if history is missing, but the part that's there already shows an overlap?** The overlap is
   reported, since no later event could take it back or make another one earlier. Calling it
-  undecided would hide a known hazard.
+  undecided would hide a known hazard. But the spec says "Missing history produces an undecided
+  verdict", and the report doesn't mention that any is missing. Should it be undecided, with the
+  overlap shown as well?
 - **What if history is missing, but the part that's there already rules every overlap out?** The
   verdict is undecided, as the spec says "never an all clear". That goes for a controller that only
   relays messages, too.
 - **What is "earliest", with no clock to trust?** It's the overlap in which every controller's
   interval is as early in its own history as in any other overlap. If there's an overlap at all,
   there's exactly one such.
+- **Should a long all clear be shortened?** It gives each discarded interval its own chain of
+  messages, even where one chain rules out many. A million events can print 30 MB, and 100,000
+  intervals behind a chain of 99 messages print over 600 MB.
 
 ## Rules that must always hold
 1. A reported overlap contains no interval that must have ended before another began.

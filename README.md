@@ -53,9 +53,10 @@ the definitions.
 
 Proved of a whole run, for any cell that has been read, any cuts, any order of events, and however
 the monitors' packets are lost, repeated or delayed:
-- **An overlap is real, and the earliest.** None of its intervals must end before another begins,
-  and no overlap has an earlier interval at any controller. All of its conditions hold at the pauses
-  that are found for it. That stays true whatever was in the part of a history that was cut.
+- **An overlap fits the messages, and is the earliest.** None of its intervals must end before
+  another begins, and no overlap has an earlier interval at any controller. All of its conditions
+  hold at the pauses that are found for it. That stays true whatever was in the part of a history
+  that was cut.
 - **An all clear is safe.** There's no state in which all of the conditions hold, every history has
   an `end`, and every monitor has heard it. No monitor hears anything past its cut.
 - **The exit code agrees.** A run that gives 0 has a safe cell with every `end`, and one that gives
@@ -76,6 +77,8 @@ the monitors' packets are lost, repeated or delayed:
 
 The proofs stop there. They don't say that a run ends, since that takes a resend getting through by
 chance, or that it never panics or runs out of memory. Nor do they cover reading or printing text.
+Their states also include those beyond a deadlock, where controllers each wait for the other. That
+takes nothing from an all clear, but it leaves unproved that an overlap can be reached.
 
 Checked as it runs, by stopping the program, which no file should be able to cause:
 - An all clear's reasons rule out every combination. That's checked before each is printed. The
@@ -86,7 +89,8 @@ Only tested, mostly on thousands of random cells, against a model that visits ev
 cell could be in and has no vector clocks:
 - That a file is read as it was written, with the nth receive of a label taking its nth send, and
   that the options set the faults and cuts that they name.
-- That a run ends, even at 99% loss, and exits with the code for its verdict.
+- That a run ends, even at 99% loss, and exits with the code for its verdict, or 2 for an error.
+- That an overlap's pauses can be reached, even in a cell that deadlocks later.
 - That with history missing, an overlap that the records already show is reported.
 - That the printed words and line numbers match the verdict, its pauses and its reasons, and that an
   undecided report says which histories are missing, and why.
