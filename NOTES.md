@@ -1,32 +1,39 @@
 # Notes
 
 ## Open questions about the spec
-- **What if history is missing, but the part that's there already shows an overlap?** The overlap is
-  reported, since no later event could take it back or make another one earlier. Calling it
-  undecided would hide a known hazard. But the spec says "Missing history produces an undecided
-  verdict", and the report doesn't mention that any is missing. Should it be undecided, with the
-  overlap shown as well?
-- **What if history is missing, but the part that's there already rules every overlap out?** The
-  verdict is undecided, as the spec says "never an all clear". That goes for a controller that only
-  relays messages, too.
-- **What is "earliest", with no clock to trust?** It's the overlap in which every controller's
-  interval is as early in its own history as in any other overlap. If there's an overlap at all,
-  there's exactly one such.
-- **Should a long all clear be shortened?** It gives each discarded interval its own chain of
-  messages, even where one chain rules out many. A million events can print 30 MB, and 100,000
-  intervals behind a chain of 99 messages print over 600 MB.
+None.
 
 ## Rules that must always hold
+The first six hold for each hazard, even if several of its conditions are on one controller.
+
 1. A reported overlap contains no interval that must have ended before another began.
 2. If the completed histories permit an overlap, I'm shown the earliest one, and never an all clear.
 3. I never get an all clear while any history is missing.
 4. The messages shown with an all clear were really sent, and really rule out every combination.
 5. Lost, repeated and late packets between monitors never change the verdict, as long as some get
    through.
-6. There's only ever one token, and it doesn't go round for ever. I'm left undecided only if a
+6. A hazard only ever has one token, and it doesn't go round for ever. I'm left undecided only if a
    history is missing, or a link carries nothing at all.
+7. A hazard's verdict and earliest overlap never depend on which other hazards are declared or
+   checked, or in what order.
+8. Exit code 0 means that every checked hazard is all clear.
 
 ## Other rules
+- An overlap that the records already show is reported, even if history is missing. An all clear
+  needs the end of every history, even that of a controller that the hazard doesn't name.
+- The earliest overlap is the one in which each condition's interval is as early in its controller's
+  own history as in any other overlap. If there's an overlap at all, there's exactly one such.
+- A full all clear is never shortened, and gives each discarded interval its own reason.
+- Two conditions of one controller overlap only if one comes on while the other is on.
+- A hazard's token starts at the monitor of its first condition. So `--unplug` hides an overlap only
+  if the hazard names that controller and another. An all clear has to reach every monitor.
+- In a hazard, every comma separates two conditions. A controller or a condition with a comma in its
+  name can still be watched, but can't be listed.
+- A hazard may have the same name as a controller. `--hazard all` names the one hazard of a file
+  without hazard lines, and a name that's given twice is checked once.
+- Reports list controllers in the order of their first `watch` lines, and then the relays, whichever
+  hazard they're about.
+- `--trace` prints one hazard's packets after another's, all before the summary, even with `--brief`.
 - A line ends with LF or CR LF. Any other line break inside a line, such as a lone CR, is an error.
   That goes for a comment too, where it could hide an event.
 - Only the monitors' packets are lost or duplicated. Controllers' messages are delayed and may
@@ -41,5 +48,6 @@
 - The seed, and any loss below 100%, never change the verdict or the overlap. They may change which
   of several valid arguments an all clear gives.
 - An all clear leaves out the discarded intervals that its argument doesn't depend on.
-- `--cut NAME=N` loses everything after the Nth event, including an `end` that comes next. The
-  controller itself carries on. If a name is cut twice, the earlier cut applies.
+- `--cut NAME=N` loses everything after the Nth event, including an `end` that comes next. It counts
+  all of the controller's events, whichever condition they switch. The controller itself carries on.
+  If a name is cut twice, the earlier cut applies.
