@@ -24,8 +24,7 @@ pub data Script {
 }
 
 // The watched controllers come first in `scripts`.
-pub type Cell { pub readonly scripts: List<Script>, pub readonly watched_count: Size }
-  claim 1 <= @watched_count <= @scripts.size
+pub type Cell { pub readonly scripts: List<Script> }
   claim every number, script in @scripts { script.has_sound_messages(number) }
 
 // Each message names the right controller, and none is sent twice or received twice.
@@ -42,6 +41,21 @@ pub spec fn Script.has_sound_messages(self, number: Int) -> Bool {
 }
 
 pub fn Cell.find(self, name: Str) -> Size? { @scripts.find_where(script => script.name == name) }
+
+pub data Condition { controller: Size }
+
+// Asks whether these conditions could all hold at once.
+pub data Hazard { name: Text, conditions: List<Condition> }
+
+pub spec fn Hazard.fits(self, cell: Cell) -> Bool {
+  @conditions.size >= 1
+    and every condition in @conditions { condition.controller < cell.scripts.size }
+}
+
+// All that a file says. The hazards are kept out of the cell, so that checking one can't read
+// another.
+pub type Description { pub readonly cell: Cell, pub readonly hazards: List<Hazard> }
+  claim @hazards.size >= 1 and every hazard in @hazards { hazard.fits(@cell) }
 
 pub table Mistake     | message: Str {
   not_text            | "this isn't UTF-8 text, or has a control character"
@@ -100,12 +114,13 @@ pub fn Parser.add_line(edit self, bytes: [u8]) {
   @read(bytes) catch mistake { fail InvalidLine { line: @line, mistake } }
 }
 
-pub fn Parser.finish(take self) -> Cell {
+pub fn Parser.finish(take self) -> Description {
   if @watched_count == 0 {
     fail InvalidLine { line: max(@line, 1), mistake: :nothing_watched }
   }
 
-  Cell { scripts: @scripts, watched_count: @watched_count }
+  conditions = List.filled_by(@watched_count, controller => Condition { controller })
+  Description { cell: Cell { scripts: @scripts }, hazards: [Hazard { name: "all", conditions }] }
 }
 
 // An editor may begin a new line at any of these, so a comment would hide what looks like an event.

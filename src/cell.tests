@@ -1,10 +1,11 @@
 import random
-import ./helpers { parse }
+import ./helpers { hazard_of, parse }
 import ./model { Step, Story, random_story }
 
 test "watched controllers come before relays, however they're declared" {
-  cell = parse("relay plc\nwatch clamp  wide open # a comment\n\nwatch arm moving\nplc: end")
-  expect cell.watched_count == 2
+  description = parse("relay plc\nwatch clamp  wide open # a comment\n\nwatch arm moving\nplc: end")
+  cell = description.cell
+  expect description.hazards == [Hazard { ..hazard_of([0, 1]), name: "all" }]
   expect cell.scripts == [
     Script { name: "clamp", condition: "wide open" },
     Script { name: "arm", condition: "moving" },
@@ -22,7 +23,7 @@ test "the nth receive of a label takes its nth send" {
     a: send stop to b
     a: send go to b
     b: receive go from a
-    """)
+    """).cell
   go = Message { label: "go", from: 0, to: 1, repeat: 0 }
   expect cell.scripts[0].events == [
     Event { action: :send(go), line: 4 },
@@ -57,13 +58,15 @@ test "a file is read as it was written, however its lines are mixed" (seed: Int)
   var rng = random.new(seed)
   story = random_story(edit rng).with_one_label()
   lines = shuffled_lines(story, edit rng)
-  cell = parse(lines.join("\n"))
-  expect cell.watched_count == story.watched_count and cell.scripts.size == story.steps.size
+  description = parse(lines.join("\n"))
+  cell = description.cell
+  watched_count = description.hazards[0].conditions.size
+  expect watched_count == story.watched_count and cell.scripts.size == story.steps.size
 
   // The story's number for each of the cell's controllers.
   numbers = cell.scripts.map(script => Size(script.name[1..].to_int() else panic("not a name")))
   for position, script in cell.scripts {
-    expect (position < cell.watched_count) == (numbers[position] < story.watched_count)
+    expect (position < watched_count) == (numbers[position] < story.watched_count)
     expect script.has_end
     expect script.events.map(event => lines[event.line - 1])
       == lines.filter(line => line.starts_with("{script.name}:") and not line.ends_with("end"))
@@ -107,12 +110,12 @@ test "no comment or line ending changes what a file says, unless it's refused" (
     file.extend(concat([line, comment, ending else panic("there are endings")]))
   }
 
-  cell = parse(file) catch e {
+  description = parse(file) catch e {
     expect e.line == odd_line + 1
     return
   }
 
-  expect cell == parse(text)
+  expect description == parse(text)
 }
 
 fn mistake_in(text: [u8]) -> (Int, Mistake)? {

@@ -4,7 +4,7 @@ import ./model { random_story }
 
 // Runs every controller as far as it can go, and delivers each message at once.
 fn run_all(text: Str) -> (List<Controller>, List<List<Record>>) {
-  scripts = parse(text).scripts
+  scripts = parse(text).cell.scripts
   var controllers = List.filled_by(scripts.size, number => Controller.new(number))
   var records = List.filled(scripts.size, List<Record>())
   for _ in 0..=scripts.sum(script => script.events.size) {

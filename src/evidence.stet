@@ -1,68 +1,80 @@
 // Finds what a report shows in support of a verdict.
 import ./cell { Cell, State }
 import ./controller { Receipt, is_chain, trace_news }
-import ./monitor { Discard }
+import ./history { Interval }
 import ./simulation { Simulation }
+import ./token { Discard }
+
+// Returns the recorded intervals of one of the hazard's conditions.
+pub fn intervals(simulation: Simulation, seat: Size) -> [Interval] {
+  simulation.monitors[simulation.hazard.conditions[seat].controller].history.intervals
+}
 
 // Returns where each controller has to pause for an overlap's intervals to hold at once.
 pub fn pauses(cell: Cell, simulation: Simulation, indexes: [Size]) -> State {
-  proved require simulation.agrees_with(cell) and cell.is_overlap(indexes)
+  proved require simulation.agrees_with(cell) and cell.is_overlap(simulation.hazard, indexes)
 
   claim cell.is_consistent(result)
-  claim every controller, index in indexes {
-    cell.has_begun(result, controller, index) and not cell.has_ended(result, controller, index)
+  claim every seat, condition in simulation.hazard.conditions {
+    cell.has_begun(result, condition, indexes[seat])
+      and not cell.has_ended(result, condition, indexes[seat])
   }
 
+  spec conditions = simulation.hazard.conditions
   var state = State.new()
-  for controller, index in indexes {
+  for seat, index in indexes {
     invariant cell.is_consistent(state)
-    invariant every peer in 0..controller { cell.has_begun(state, peer, indexes[peer]) }
-    invariant every peer in 0..indexes.size { not cell.has_ended(state, peer, indexes[peer]) }
+    invariant every peer in 0..seat { cell.has_begun(state, conditions[peer], indexes[peer]) }
+    invariant every peer in 0..indexes.size {
+      not cell.has_ended(state, conditions[peer], indexes[peer])
+    }
 
-    state.merge(simulation.monitors[controller].history.intervals[index].began)
+    state.merge(intervals(simulation, seat)[index].began)
   }
 
   state
 }
 
-// Whether a discard rules out this choice of one interval for each watched controller.
+// Whether a discard rules out this choice of one interval for each seat.
 spec fn rules_out(discard: Discard, chosen: [Size]) -> Bool {
-  chosen.get(discard.interval.controller) == discard.interval.index
-    and chosen.get(discard.successor.controller) is some(index)
+  chosen.get(discard.interval.seat) == discard.interval.index
+    and chosen.get(discard.successor.seat) is some(index)
     and index >= discard.successor.index
 }
 
-// Returns the discards that it took to exhaust a controller, in the order that they were made. Each
+// Returns the discards that it took to exhaust a seat, in the order that they were made. Each
 // depends on those of the intervals before its successor.
 pub fn argument(cell: Cell, simulation: Simulation, exhausted: Size) -> List<Discard> {
   proved require simulation.agrees_with(cell)
   proved require every monitor in simulation.monitors { monitor.history.is_complete }
 
-  claim every discard in result { discard.is_true(cell) }
+  claim every discard in result { discard.is_true(cell, simulation.hazard) }
 
   // Together they rule out every combination. That rests on the check at the end.
   claim every chosen: List<Size> {
-    if chosen.size == cell.watched_count
-        and every controller, index in chosen { index < cell.interval_count(controller) } {
+    if chosen.size == simulation.hazard.conditions.size and every seat, index in chosen {
+      index < cell.interval_count(simulation.hazard.conditions[seat])
+    } {
       any discard in result { rules_out(discard, chosen) }
     }
   }
 
+  seat_count = simulation.hazard.conditions.size
+  interval_count = intervals(simulation, exhausted).size
   discards = simulation.monitors.flat_map(monitor => monitor.discards).sorted_by(each => each.hop)
-  var needed_counts = List.filled(cell.watched_count, Size(0)), needed = List<Discard>()
-  needed_counts[exhausted] = simulation.monitors[exhausted].discards.size
+  var needed_counts = List.filled(seat_count, Size(0)), needed = List<Discard>()
+  needed_counts[exhausted] = interval_count
   for discard in reverse discards {
-    invariant every each in needed { each.is_true(cell) }
+    invariant every each in needed { each.is_true(cell, simulation.hazard) }
 
-    if discard.interval.index >= needed_counts[discard.interval.controller] { continue }
+    if discard.interval.index >= needed_counts[discard.interval.seat] { continue }
     needed.push(discard)
-    edit needed_count = needed_counts[discard.successor.controller]
+    edit needed_count = needed_counts[discard.successor.seat]
     needed_count = max(needed_count, discard.successor.index)
   }
 
   needed.reverse()
-  interval_count = simulation.monitors[exhausted].history.intervals.size
-  if ruled_out_counts(needed, cell.watched_count)[exhausted] < interval_count {
+  if ruled_out_counts(needed, seat_count)[exhausted] < interval_count {
     panic("the all clear's argument has a gap")
   }
 
@@ -70,21 +82,20 @@ pub fn argument(cell: Cell, simulation: Simulation, exhausted: Size) -> List<Dis
 }
 
 // Follows an argument as a reader would, and skips any step that the earlier ones don't lead up to.
-// Returns how many of each controller's first intervals that rules out.
-fn ruled_out_counts(discards: [Discard], watched_count: Size) -> List<Size> {
-  claim result.size == watched_count
+// Returns how many of each seat's first intervals that rules out.
+fn ruled_out_counts(discards: [Discard], seat_count: Size) -> List<Size> {
+  claim result.size == seat_count
   claim every chosen: List<Size> {
-    if chosen.size == watched_count and not discards.any(discard => rules_out(discard, chosen)) {
-      every controller, count in result { count <= chosen[controller] }
+    if chosen.size == seat_count and not discards.any(discard => rules_out(discard, chosen)) {
+      every seat, count in result { count <= chosen[seat] }
     }
   }
 
-  var counts = List.filled(watched_count, Size(0))
+  var counts = List.filled(seat_count, Size(0))
   for discard in discards {
     Discard { interval, successor, .. } = discard
-    if interval.index == counts[interval.controller]
-        and successor.index <= counts[successor.controller] {
-      counts[interval.controller] += 1
+    if interval.index == counts[interval.seat] and successor.index <= counts[successor.seat] {
+      counts[interval.seat] += 1
     }
   }
 
@@ -93,23 +104,26 @@ fn ruled_out_counts(discards: [Discard], watched_count: Size) -> List<Size> {
 
 // Returns the messages that make a discarded interval end before its successor begins.
 pub fn messages(cell: Cell, simulation: Simulation, discard: Discard) -> List<read Receipt> {
-  proved require simulation.agrees_with(cell) and discard.is_true(cell)
+  proved require simulation.agrees_with(cell) and discard.is_true(cell, simulation.hazard)
 
+  spec earlier = simulation.hazard.conditions[discard.interval.seat]
+  spec later = simulation.hazard.conditions[discard.successor.seat]
   claim is_chain(cell, result)
 
   // The first is sent after the interval has ended.
   claim result.first() is some(first)
-    and first.message.from == discard.interval.controller
-    and discard.interval.index < cell.ended_by(first.message.from, first.sent_at)
+    and first.message.from == earlier.controller
+    and discard.interval.index < cell.ended_by(earlier, first.sent_at)
 
   // The last is received before the successor has begun.
   claim result.last() is some(last)
-    and last.message.to == discard.successor.controller
-    and discard.successor.index >= cell.begun_by(last.message.to, last.received_at - 1)
+    and last.message.to == later.controller
+    and discard.successor.index >= cell.begun_by(later, last.received_at - 1)
 
   Discard { interval, successor, .. } = discard
-  history = simulation.monitors[interval.controller].history
-  end = history.intervals[interval.index].ended
+  end = intervals(simulation, interval.seat)[interval.index].ended
     else panic("only an interval that ended is discarded")
-  trace_news(simulation.controllers, interval.controller, end, successor.controller)
+  source = simulation.hazard.conditions[interval.seat].controller
+  target = simulation.hazard.conditions[successor.seat].controller
+  trace_news(simulation.controllers, source, end, target)
 }

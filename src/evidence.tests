@@ -1,9 +1,9 @@
 import ./token { IntervalId }
 
-// Says that one of two controllers' intervals ended before one of the other's began.
-fn step(controller: Size, index: Size, later: Size) -> Discard {
-  successor = IntervalId { controller: 1 - controller, index: later }
-  Discard { interval: IntervalId { controller, index }, successor, hop: 0 }
+// Says that one of two seats' intervals ended before one of the other's began.
+fn step(seat: Size, index: Size, later: Size) -> Discard {
+  successor = IntervalId { seat: 1 - seat, index: later }
+  Discard { interval: IntervalId { seat, index }, successor, hop: 0 }
 }
 
 test "an argument's steps count only if the earlier ones lead up to them" {

@@ -1,5 +1,5 @@
 // What a monitor knows of its own controller: the intervals in which the condition held.
-import ./cell { Cell }
+import ./cell { Cell, Condition }
 import ./vector_clock { VectorClock }
 
 pub type EventNumber = Size where it >= 1
@@ -48,25 +48,26 @@ pub spec fn History.record_count(self) -> Int { @event_count + Int(@is_complete)
 // Whether this is what a controller's first events come to.
 pub spec fn History.is_record_of(self, cell: Cell, controller: Size) -> Bool {
   script = cell.scripts.get(controller) else return false
+  condition = Condition { controller }
   @event_count <= script.events.size
     and (not @is_complete or (script.has_end and @event_count == script.events.size))
-    and @intervals.size == cell.begun_by(controller, @event_count)
-    and @intervals.size == cell.ended_by(controller, @event_count) + Int(@is_holding())
+    and @intervals.size == cell.begun_by(condition, @event_count)
+    and @intervals.size == cell.ended_by(condition, @event_count) + Int(@is_holding())
     and every index, interval in @intervals {
-      interval.is_true(cell, controller, index)
+      interval.is_true(cell, condition, index)
         and (interval.ended is not none or index == @intervals.size - 1)
     }
 }
 
-// Whether this begins at the controller's `on` with this index, and ends at its `off`, if at all.
-pub spec fn Interval.is_true(self, cell: Cell, controller: Size, index: Int) -> Bool {
-  start = @began.heard_of(controller)
-  cell.is_clock_at(@began, controller, start)
-    and cell.begun_by(controller, start - 1) == index
-    and cell.begun_by(controller, start) == index + 1
-    and cell.ended_by(controller, start) == index
+// Whether this begins at the condition's `on` with this index, and ends at its `off`, if at all.
+pub spec fn Interval.is_true(self, cell: Cell, condition: Condition, index: Int) -> Bool {
+  start = @began.heard_of(condition.controller)
+  cell.is_clock_at(@began, condition.controller, start)
+    and cell.begun_by(condition, start - 1) == index
+    and cell.begun_by(condition, start) == index + 1
+    and cell.ended_by(condition, start) == index
     and if @ended is some(end) {
-      cell.ended_by(controller, end - 1) == index and cell.ended_by(controller, end) == index + 1
+      cell.ended_by(condition, end - 1) == index and cell.ended_by(condition, end) == index + 1
     }
 }
 

@@ -1,7 +1,7 @@
 import cli
 import io
 import system
-import ./cell { Cell, InvalidLine, Parser }
+import ./cell { Cell, Description, InvalidLine, Parser }
 import ./network { Faults, Percent }
 import ./report
 import ./simulation { Cuts, Outcome }
@@ -37,7 +37,7 @@ table exit_code(outcome: Outcome) -> u8 {
   :undelivered(_, _)      => 3
 }
 
-fn read_cell(file: cli.FileOrDash) -> Cell {
+fn read_description(file: cli.FileOrDash) -> Description {
   var parser = Parser.new()
   io.reader_or_stdin(file.path()).each_line(line => parser.add_line(line))
   parser.finish()
@@ -65,21 +65,30 @@ fn Options.cuts(self, cell: Cell) -> Cuts {
 fn run(options: Options) -> u8 {
   // A script that reads only the exit code is told the truth about the cell that was read.
   claim if succeeds and result == 0 {
-    any read_cell(_) returned cell {
-      cell.is_safe() and every script in cell.scripts { script.has_end }
+    any read_description(_) returned description {
+      description.cell.is_safe(description.hazards[0])
+        and every script in description.cell.scripts { script.has_end }
     }
   }
 
   claim if succeeds and result == 1 {
-    any read_cell(_) returned cell {
-      any indexes: List<Size> { cell.is_overlap(indexes) }
+    any read_description(_) returned description {
+      any indexes: List<Size> { description.cell.is_overlap(description.hazards[0], indexes) }
     }
   }
 
-  cell = read_cell(options.file)
-  finished = simulation.run_observed(cell, options.faults(cell), options.cuts(cell), sent => {
-    if options.trace { Console.print(report.trace_line(cell, sent)) }
-  })
+  description = read_description(options.file)
+  cell = description.cell
+  hazard = description.hazards[0]
+  finished = simulation.run_observed(
+    cell,
+    hazard,
+    options.faults(cell),
+    options.cuts(cell),
+    sent => {
+      if options.trace { Console.print(report.trace_line(cell, sent)) }
+    },
+  )
 
   io.write_stdout(report.text(cell, finished))
   exit_code(finished.outcome())

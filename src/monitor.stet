@@ -4,9 +4,9 @@
 // Each pass of the token has a higher hop number than the last. The sender repeats it until it's
 // acknowledged, and the receiver takes each hop only once, so there's never a second token.
 // proofs/one_token.stet proves that.
-import ./cell { Cell }
+import ./cell { Cell, Hazard }
 import ./history { History, Record }
-import ./token { IntervalId, Token, Verdict, max_passes }
+import ./token { Discard, Token, Verdict, max_passes }
 
 pub type Body = token(Token) | acknowledgment
 pub data Packet { from: Size, to: Size, hop: Size, body: Body }
@@ -18,16 +18,6 @@ pub type Custody =
   | passing(to: Size, Token)  // It was sent, and hasn't been acknowledged.
   | decided(Verdict)
 
-// An interval that was ruled out, because it ended before `successor` began.
-pub data Discard { interval: IntervalId, successor: IntervalId, hop: Size }
-
-pub spec fn Discard.is_true(self, cell: Cell) -> Bool {
-  Discard { interval, successor, .. } = self
-  interval.controller != successor.controller
-    and successor.index < cell.interval_count(successor.controller)
-    and cell.ends_before(interval.controller, interval.index, successor.controller, successor.index)
-}
-
 pub type Monitor {
   pub readonly number: Size,
   pub readonly history: History = History.new(),
@@ -38,27 +28,29 @@ pub type Monitor {
   pub readonly discards: List<Discard> = [],
 }
 
-pub spec fn Packet.agrees_with(self, cell: Cell) -> Bool {
-  @body is not :token(token) or is_on_course(token, cell, @to, @hop)
+pub spec fn Packet.agrees_with(self, cell: Cell, hazard: Hazard) -> Bool {
+  @body is not :token(token) or is_on_course(token, cell, hazard, @to, @hop)
 }
 
 // The token is true, it's going where it's needed, and each of its hops has been of some use.
-spec fn is_on_course(token: Token, cell: Cell, to: Size, hop: Size) -> Bool {
-  token.agrees_with(cell) and token.next() == :visit(to) and hop <= token.progress(cell)
+spec fn is_on_course(token: Token, cell: Cell, hazard: Hazard, to: Size, hop: Size) -> Bool {
+  token.agrees_with(cell, hazard)
+    and token.next(hazard) == :visit(to)
+    and hop <= token.progress(cell, hazard)
 }
 
 // Monitors agree with their cell from the start, and send only packets that do. No such packet
 // makes one disagree, whenever and however often it comes. So no network fault can cause a wrong
 // verdict.
-pub spec fn Monitor.agrees_with(self, cell: Cell) -> Bool {
+pub spec fn Monitor.agrees_with(self, cell: Cell, hazard: Hazard) -> Bool {
   @history.is_record_of(cell, @number)
-    and @hop <= max_passes(cell)
-    and every discard in @discards { discard.is_true(cell) }
+    and @hop <= max_passes(cell, hazard)
+    and every discard in @discards { discard.is_true(cell, hazard) }
     and match @custody {
       :elsewhere => true
-      :holding(token) => is_on_course(token, cell, @number, @hop)
-      :passing(to, token) => is_on_course(token, cell, to, @hop)
-      :decided(verdict) => verdict.is_right(cell)
+      :holding(token) => is_on_course(token, cell, hazard, @number, @hop)
+      :passing(to, token) => is_on_course(token, cell, hazard, to, @hop)
+      :decided(verdict) => verdict.is_right(cell, hazard)
     }
 }
 
@@ -71,40 +63,40 @@ pub spec fn Monitor.vouches_for(self, controller: Size) -> Bool {
   }
 }
 
-// The first monitor starts with the token.
-pub fn Monitor.new(number: Size, watched_count: Size, controller_count: Size) -> Monitor {
+// The token starts at the monitor of the hazard's first condition.
+pub fn Monitor.new(number: Size, hazard: Hazard, controller_count: Size) -> Monitor {
   claim every cell: Cell {
-    if cell.watched_count == watched_count and number < cell.scripts.size == controller_count {
-      result.agrees_with(cell)
+    if hazard.fits(cell) and number < cell.scripts.size == controller_count {
+      result.agrees_with(cell, hazard)
     }
   }
 
-  if number > 0 { return Monitor { number } }
-  Monitor { number, custody: :holding(Token.new(watched_count, controller_count)) }
+  if number != hazard.conditions[0].controller { return Monitor { number } }
+  Monitor { number, custody: :holding(Token.new(hazard, controller_count)) }
 }
 
-pub fn Monitor.on_record(edit self, take record: Record) -> List<Packet> {
+pub fn Monitor.on_record(edit self, hazard: Hazard, take record: Record) -> List<Packet> {
   claim @hop >= old @hop
   claim @history.record_count() == (old @history).record_count() + 1
   claim @history.is_complete == (old record is :complete)
   claim every cell: Cell {
-    if (old self).agrees_with(cell)
+    if (old self).agrees_with(cell, hazard)
         and (old record).is_true(cell, @number, @history.record_count()) {
-      @agrees_with(cell) and every sent in result { sent.agrees_with(cell) }
+      @agrees_with(cell, hazard) and every sent in result { sent.agrees_with(cell, hazard) }
     }
   }
 
   @history.add(record)
-  @use_token()
+  @use_token(hazard)
 }
 
-pub fn Monitor.on_packet(edit self, take packet: Packet) -> List<Packet> {
+pub fn Monitor.on_packet(edit self, hazard: Hazard, take packet: Packet) -> List<Packet> {
   claim @history == old @history
   claim every cell: Cell {
-    if (old self).agrees_with(cell)
-        and (old packet).agrees_with(cell)
+    if (old self).agrees_with(cell, hazard)
+        and (old packet).agrees_with(cell, hazard)
         and old packet.to == @number {
-      @agrees_with(cell) and every sent in result { sent.agrees_with(cell) }
+      @agrees_with(cell, hazard) and every sent in result { sent.agrees_with(cell, hazard) }
     }
   }
 
@@ -123,7 +115,7 @@ pub fn Monitor.on_packet(edit self, take packet: Packet) -> List<Packet> {
   if hop > @hop {
     @hop = hop
     @custody = :holding(token)
-    packets.append(@use_token())
+    packets.append(@use_token(hazard))
   }
 
   packets
@@ -133,8 +125,10 @@ pub fn Monitor.on_packet(edit self, take packet: Packet) -> List<Packet> {
 // have arrived.
 pub fn Monitor.on_timeout(self, hop: Size) -> List<Packet> {
   claim every cell: Cell {
-    if @agrees_with(cell) {
-      every sent in result { sent.agrees_with(cell) }
+    every hazard: Hazard {
+      if @agrees_with(cell, hazard) {
+        every sent in result { sent.agrees_with(cell, hazard) }
+      }
     }
   }
 
@@ -145,17 +139,17 @@ pub fn Monitor.on_timeout(self, hop: Size) -> List<Packet> {
   []
 }
 
-fn Monitor.use_token(edit self) -> List<Packet> {
+fn Monitor.use_token(edit self, hazard: Hazard) -> List<Packet> {
   claim every cell: Cell {
-    if (old self).agrees_with(cell) {
-      @agrees_with(cell) and every sent in result { sent.agrees_with(cell) }
+    if (old self).agrees_with(cell, hazard) {
+      @agrees_with(cell, hazard) and every sent in result { sent.agrees_with(cell, hazard) }
     }
   }
 
   // A monitor only ever vouches for its own history, and only once that's complete.
   claim every cell: Cell {
     every peer in 0..cell.scripts.size {
-      if (old self).agrees_with(cell) and @vouches_for(peer) {
+      if (old self).agrees_with(cell, hazard) and @vouches_for(peer) {
         (old self).vouches_for(peer) or (peer == @number and @history.is_complete)
       }
     }
@@ -163,10 +157,9 @@ fn Monitor.use_token(edit self) -> List<Packet> {
 
   :holding(held) = @custody else return []
   var token = copy held
-  token.visit(@number, @history)
-  @note_discards(token)
+  @discards.append(token.visit(hazard, @number, @history, @hop))
 
-  match token.next() {
+  match token.next(hazard) {
     :announce(verdict) => @custody = :decided(verdict)
     :visit(to) if to == @number => @custody = :holding(token)
     :visit(to) => {
@@ -177,19 +170,4 @@ fn Monitor.use_token(edit self) -> List<Packet> {
   }
 
   []
-}
-
-fn Monitor.note_discards(edit self, token: Token) {
-  claim every cell: Cell {
-    if token.agrees_with(cell) and every discard in old @discards { discard.is_true(cell) } {
-      every discard in @discards { discard.is_true(cell) }
-    }
-  }
-
-  seat = token.seats.get(@number) else return
-  for index in @discards.size..seat.candidate {
-    successor = seat.heard_by else panic("an interval was discarded that nobody had heard of")
-    interval = IntervalId { controller: @number, index }
-    @discards.push(Discard { interval, successor, hop: @hop })
-  }
 }

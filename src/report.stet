@@ -1,10 +1,8 @@
 // Puts a finished simulation into words, which point to lines of the cell's file.
 import ./cell { Cell, Message }
 import ./evidence
-import ./history { Interval }
-import ./monitor { Discard }
 import ./simulation { Simulation, Transmission }
-import ./token { IntervalId }
+import ./token { Discard, IntervalId }
 
 type Report { cell: read Cell, simulation: read Simulation }
 
@@ -40,10 +38,10 @@ pub fn trace_line(cell: Cell, sent: Transmission) -> Text {
 }
 
 fn Report.overlap(self, indexes: [Size]) -> Text {
-  proved require @simulation.agrees_with(@cell) and @cell.is_overlap(indexes)
+  proved require @simulation.agrees_with(@cell) and @cell.is_overlap(@simulation.hazard, indexes)
 
   var out = "POSSIBLE OVERLAP: no messages keep these apart.\n"
-  for controller, index in indexes { out.add("  {@describe(IntervalId { controller, index })}\n") }
+  for seat, index in indexes { out.add("  {@describe(IntervalId { seat, index })}\n") }
 
   state = evidence.pauses(@cell, @simulation, indexes)
   out.add("They all hold at once if each controller gets this far and pauses:\n")
@@ -60,7 +58,7 @@ fn Report.all_clear(self, exhausted: Size) -> Text {
   proved require @simulation.agrees_with(@cell)
   proved require every monitor in @simulation.monitors { monitor.history.is_complete }
 
-  conditions = List.filled_by(@cell.watched_count, controller => @condition(controller))
+  conditions = List.filled_by(@simulation.hazard.conditions.size, seat => @condition(seat))
   var out = "ALL CLEAR: these can't all hold at once: {conditions.join(", ")}.\n"
   for discard in evidence.argument(@cell, @simulation, exhausted) {
     Discard { interval, successor, .. } = discard
@@ -73,7 +71,7 @@ fn Report.all_clear(self, exhausted: Size) -> Text {
     }
   }
 
-  has_intervals = not @simulation.monitors[exhausted].history.intervals.is_empty()
+  has_intervals = not evidence.intervals(@simulation, exhausted).is_empty()
   out
     + "There is no {if has_intervals { "other " } else { "" }}interval of {@condition(exhausted)}.\n"
 }
@@ -117,24 +115,24 @@ fn Report.traffic(self) -> Text {
 }
 
 fn Report.describe(self, id: IntervalId) -> Text {
-  interval = @interval(id)
-  first = @line(id.controller, interval.began.heard_of(id.controller))
+  interval = evidence.intervals(@simulation, id.seat)[id.index]
+  controller = @controller(id.seat)
+  first = @line(controller, interval.began.heard_of(controller))
   lines = if interval.ended is some(end) {
-    "lines {first}-{@line(id.controller, end)}"
+    "lines {first}-{@line(controller, end)}"
   } else {
     "from line {first}"
   }
 
-  "{@condition(id.controller)} #{id.index + 1} ({lines})"
+  "{@condition(id.seat)} #{id.index + 1} ({lines})"
 }
 
-fn Report.interval(self, id: IntervalId) -> read Interval {
-  @simulation.monitors[id.controller].history.intervals[id.index]
-}
+fn Report.controller(self, seat: Size) -> Size { @simulation.hazard.conditions[seat].controller }
 
 fn Report.name(self, controller: Size) -> Str { @cell.scripts[controller].name }
 
-fn Report.condition(self, controller: Size) -> Text {
+fn Report.condition(self, seat: Size) -> Text {
+  controller = @controller(seat)
   condition = @cell.scripts[controller].condition else panic("a relay has no condition")
   "{@name(controller)} {condition}"
 }

@@ -1,9 +1,8 @@
 // These tests read a printed report as an engineer would, and check it against the cell's file.
 import random
-import ./helpers { parse }
+import ./helpers { parse, run_text }
 import ./model { Story, random_story }
 import ./network { Faults }
-import ./simulation as simulator
 
 const digits = ascii_set("0123456789")
 
@@ -14,8 +13,8 @@ fn numbers_in(line: Str) -> List<Int> {
 
 // Returns the report's lines, apart from the last one's counts.
 fn report_on(story: Story, seed: Int) -> List<Text> {
-  cell = parse(story.text())
-  finished = simulator.run(cell, Faults { seed, loss: 30, duplicates: 30 }, Map())
+  cell = parse(story.text()).cell
+  finished = run_text(story.text(), Faults { seed, loss: 30, duplicates: 30 }, Map())
   text(cell, finished).cut_text("Token: ").0.lines().map(line => copy line)
 }
 
@@ -137,8 +136,8 @@ test "an undecided report names each missing history, and why it's missing" {
     story.has_end[shortened] = false
     if rng.chance(0.5) { cuts[rng.below(story.steps.size)] = rng.below(6) }
 
-    cell = parse(story.text())
-    printed = text(cell, simulator.run(cell, Faults { seed, loss: 30 }, cuts))
+    cell = parse(story.text()).cell
+    printed = text(cell, run_text(story.text(), Faults { seed, loss: 30 }, cuts))
     if not printed.starts_with("UNDECIDED") { continue }
 
     furthest = story.furthest()

@@ -1,7 +1,7 @@
 // Runs a cell's controllers and their monitors side by side, until nothing more can happen.
 part proofs/simulation, proofs/one_token, proofs/no_stall
 
-import ./cell { Cell, Message }
+import ./cell { Cell, Hazard, Message }
 import ./controller { Controller, Envelope, all_follow }
 import ./history { Record }
 import ./monitor { Monitor, Packet }
@@ -15,6 +15,7 @@ pub type Cuts = Map<Size, Size>
 pub type Outcome = decided(Verdict) | waiting(at: Size) | undelivered(from: Size, to: Size)
 
 pub type Simulation {
+  pub readonly hazard: Hazard,
   cuts: Cuts,
   network: Network,
   undelivered_records: List<Deque<Record>>,
@@ -44,20 +45,26 @@ pub spec fn Simulation.explains_missing_history(
   not cell.has_sent(message, sender.event_count())
 }
 
-pub fn run(cell: Cell, take faults: Faults, take cuts: Cuts) -> Simulation {
-  run_observed(cell, faults, cuts, _ => {})
+pub fn run(cell: Cell, hazard: Hazard, take faults: Faults, take cuts: Cuts) -> Simulation {
+  require hazard.conditions.size >= 1
+  require every condition in hazard.conditions { condition.controller < cell.scripts.size }
+
+  run_observed(cell, hazard, faults, cuts, _ => {})
 }
 
 pub fn run_observed(
   cell: Cell,
+  hazard: Hazard,
   take faults: Faults,
   take cuts: Cuts,
   observe: fn(Transmission),
 ) -> Simulation {
-  claim result.agrees_with(cell) and result.has_one_token()
+  proved require hazard.fits(cell)
+
+  claim identical(result.hazard, hazard) and result.agrees_with(cell) and result.has_one_token()
 
   // The token doesn't go round for ever.
-  claim every monitor in result.monitors { monitor.hop <= max_passes(cell) }
+  claim every monitor in result.monitors { monitor.hop <= max_passes(cell, hazard) }
 
   // A run ends with a verdict, unless a history is missing or a link carries nothing at all.
   claim match result.outcome() {
@@ -77,15 +84,17 @@ pub fn run_observed(
 
   count = cell.scripts.size
   var simulation = Simulation {
+    hazard,
     cuts,
     network: Network.new(faults),
     undelivered_records: List.filled_by(count, _ => Deque<Record>()),
     controllers: List.filled_by(count, number => Controller.new(number)),
-    monitors: List.filled_by(count, number => Monitor.new(number, cell.watched_count, count)),
+    monitors: List.filled_by(count, number => Monitor.new(number, hazard, count)),
   }
 
   for number in 0..count {
-    invariant simulation.agrees_with(cell) and simulation.is_kept_by(0)
+    invariant simulation.agrees_with(cell)
+      and simulation.is_kept_by(hazard.conditions[0].controller)
     invariant every each in 0..number { simulation.network.is_pending(:step(each)) }
     invariant every each: Size { simulation.network.records_due(each) == 0 }
 
@@ -94,7 +103,7 @@ pub fn run_observed(
 
   while simulation.network.next() is some(occurrence) {
     invariant simulation.is_ready_to_send(cell, [])
-    invariant simulation.has_settings(old faults, old cuts)
+    invariant simulation.has_settings(hazard, old faults, old cuts)
 
     is_resend = occurrence is :timeout(_, _)
     packets = simulation.handle(cell, occurrence)
@@ -118,12 +127,13 @@ fn Simulation.handle(edit self, cell: Cell, take occurrence: Occurrence) -> List
 
   // These are the parts of `is_ready_to_send`, which are much quicker to prove one at a time.
   claim every number in 0..cell.scripts.size { @passes_on_records(cell, number) }
-  claim @agrees_with(cell) and every packet in result { could_send(@monitors, cell, packet) }
+  claim @agrees_with(cell)
+    and every packet in result { could_send(@monitors, cell, @hazard, packet) }
   claim @has_one_token_with(result)
   claim every number in 0..@monitors.size { @keeps_token_moving(number, result) }
   claim @keeps_controllers_moving(cell, none)
 
-  claim @has_settings(old @network.faults, old @cuts)
+  claim @has_settings(old @hazard, old @network.faults, old @cuts)
 
   match take occurrence {
     :step(number) => {
@@ -146,11 +156,11 @@ fn Simulation.handle(edit self, cell: Cell, take occurrence: Occurrence) -> List
         return []
       }
 
-      @monitors[number].on_record(record)
+      @monitors[number].on_record(@hazard, record)
     }
     :packet(packet) => {
       to = packet.to
-      @monitors[to].on_packet(packet)
+      @monitors[to].on_packet(@hazard, packet)
     }
     :timeout(number, hop) => @monitors[number].on_timeout(hop)
   }
@@ -161,7 +171,7 @@ pub fn Simulation.outcome(self) -> Outcome {
 
   claim never panics
   claim every cell: Cell {
-    if @agrees_with(cell) and result is :decided(verdict) { verdict.is_right(cell) }
+    if @agrees_with(cell) and result is :decided(verdict) { verdict.is_right(cell, @hazard) }
   }
 
   // Missing history is never an all clear.

@@ -1,5 +1,5 @@
 import random
-import ./helpers { parse }
+import ./helpers { hazard_of, parse, run_text }
 import ./model { Story, earliest, random_story }
 
 fn random_faults(edit rng: random.Rng) -> Faults {
@@ -7,7 +7,7 @@ fn random_faults(edit rng: random.Rng) -> Faults {
 }
 
 fn outcome_of(story: Story, faults: Faults, cuts: Cuts) -> Outcome {
-  simulation = run(parse(story.text()), faults, cuts)
+  simulation = run_text(story.text(), faults, cuts)
   expect simulation.monitors.count(monitor => monitor.custody is not :elsewhere) == 1
   simulation.outcome()
 }
@@ -111,30 +111,30 @@ test "an unplugged monitor never leads to an all clear, or to a wrong overlap" (
 const unrelated = "watch a x\nwatch b x\na: on\na: end\nb: on\nb: end"
 
 test "the token gets through a network that loses 99 packets in 100" {
-  simulation = run(parse(unrelated), Faults { loss: 99 }, Map())
+  simulation = run_text(unrelated, Faults { loss: 99 }, Map())
   expect simulation.outcome() == :decided(:overlap([0, 0])) and simulation.resend_count > 0
 }
 
 test "a network that loses everything leaves the verdict undecided" {
-  expect run(parse(unrelated), Faults { loss: 100 }, Map()).outcome() == :undelivered(0, 1)
+  expect run_text(unrelated, Faults { loss: 100 }, Map()).outcome() == :undelivered(0, 1)
 }
 
 test "a verdict counts even if an earlier monitor never got its acknowledgment" {
-  var simulation = run(parse(unrelated), Faults { loss: 100 }, Map())
+  var simulation = run_text(unrelated, Faults { loss: 100 }, Map())
   [token] = simulation.monitors[0].on_timeout(1) else panic("the token should be sent again")
-  _ = simulation.monitors[1].on_packet(token)
+  _ = simulation.monitors[1].on_packet(simulation.hazard, token)
   expect simulation.monitors[0].custody is :passing(1, _)
   expect simulation.outcome() == :decided(:overlap([0, 0]))
 }
 
 test "a perfect network needs no resends" (seed: Int) {
   var rng = random.new(seed)
-  simulation = run(parse(random_story(edit rng).text()), Faults { seed }, Map())
+  simulation = run_text(random_story(edit rng).text(), Faults { seed }, Map())
   expect simulation.resend_count == 0 and simulation.loss_count == 0
 }
 
 test "controllers that wait for each other leave the verdict undecided" {
-  cell = parse("""
+  text = """
     watch a x
     relay b
     a: receive ready from b
@@ -143,6 +143,15 @@ test "controllers that wait for each other leave the verdict undecided" {
     b: receive ready from a
     b: send ready to a
     b: end
-    """)
-  expect run(cell, Faults {}, Map()).outcome() == :waiting(0)
+    """
+  expect run_text(text, Faults {}, Map()).outcome() == :waiting(0)
+}
+
+test "a hazard's token starts at its first condition, and only a roll call visits the others" {
+  cell = parse("watch c x\n{unrelated}\nc: end").cell
+  faults = Faults { unplugged: Set.of([0]) }
+  expect run(cell, hazard_of([2, 1]), faults, Map()).outcome() == :decided(:overlap([0, 0]))
+  expect run(cell, hazard_of([2, 0]), faults, Map()).outcome() == :undelivered(2, 0)
+  expect run(cell, hazard_of([0]), faults, Map()).outcome() == :undelivered(0, 1)
+  expect run(cell, hazard_of([2, 0]), Faults {}, Map()).outcome() == :decided(:all_clear(1))
 }

@@ -49,43 +49,50 @@ pub spec fn Cell.is_clock_at(self, clock: VectorClock, controller: Size, event: 
     and every peer: Size { @precedes(peer, clock.heard_of(peer), controller, event) }
 }
 
-// How many of a controller's intervals have begun, or ended, in its first `count` events.
-pub spec fn Cell.begun_by(self, controller: Int, count: Int) -> Int {
-  @events_at(controller).first_items(max(count, 0)).count(event => event.action is :on)
+// How many of a condition's intervals have begun, or ended, in its controller's first `count`
+// events.
+pub spec fn Cell.begun_by(self, condition: Condition, count: Int) -> Int {
+  @events_at(condition.controller).first_items(max(count, 0)).count(event => event.action is :on)
 }
 
-pub spec fn Cell.ended_by(self, controller: Int, count: Int) -> Int {
-  @events_at(controller).first_items(max(count, 0)).count(event => event.action is :off)
+pub spec fn Cell.ended_by(self, condition: Condition, count: Int) -> Int {
+  @events_at(condition.controller).first_items(max(count, 0)).count(event => event.action is :off)
 }
 
-pub spec fn Cell.interval_count(self, controller: Int) -> Int {
-  @begun_by(controller, @events_at(controller).size)
+pub spec fn Cell.interval_count(self, condition: Condition) -> Int {
+  @begun_by(condition, @events_at(condition.controller).size)
 }
 
-pub spec fn Cell.has_begun(self, state: State, controller: Size, index: Int) -> Bool {
-  index < @begun_by(controller, state.heard_of(controller))
+pub spec fn Cell.has_begun(self, state: State, condition: Condition, index: Int) -> Bool {
+  index < @begun_by(condition, state.heard_of(condition.controller))
 }
 
-pub spec fn Cell.has_ended(self, state: State, controller: Size, index: Int) -> Bool {
-  index < @ended_by(controller, state.heard_of(controller))
+pub spec fn Cell.has_ended(self, state: State, condition: Condition, index: Int) -> Bool {
+  index < @ended_by(condition, state.heard_of(condition.controller))
 }
 
-pub spec fn Cell.holds(self, state: State, controller: Size) -> Bool {
-  @ended_by(controller, state.heard_of(controller))
-    < @begun_by(controller, state.heard_of(controller))
+pub spec fn Cell.holds(self, state: State, condition: Condition) -> Bool {
+  @ended_by(condition, state.heard_of(condition.controller))
+    < @begun_by(condition, state.heard_of(condition.controller))
 }
 
-// Whether there's no state in which every watched condition holds.
-pub spec fn Cell.is_safe(self) -> Bool {
+// Whether there's no state in which all of a hazard's conditions hold.
+pub spec fn Cell.is_safe(self, hazard: Hazard) -> Bool {
   every state: State {
     if @is_consistent(state) {
-      any controller in 0..@watched_count { not @holds(state, controller) }
+      any condition in hazard.conditions { not @holds(state, condition) }
     }
   }
 }
 
-// Whether one controller's interval must have ended before another's began.
-pub spec fn Cell.ends_before(self, first: Size, index: Int, second: Size, later: Int) -> Bool {
+// Whether one condition's interval must have ended before another's began.
+pub spec fn Cell.ends_before(
+  self,
+  first: Condition,
+  index: Int,
+  second: Condition,
+  later: Int,
+) -> Bool {
   every state: State {
     if @is_consistent(state) and @has_begun(state, second, later) {
       @has_ended(state, first, index)
@@ -93,18 +100,25 @@ pub spec fn Cell.ends_before(self, first: Size, index: Int, second: Size, later:
   }
 }
 
-// Whether these are intervals, one for each watched controller, of which none must have ended
+// Whether these are intervals, one for each of a hazard's conditions, of which none must have ended
 // before another began.
-pub spec fn Cell.is_overlap(self, indexes: [Size]) -> Bool {
-  indexes.size == @watched_count
-    and every controller in 0..indexes.size {
+pub spec fn Cell.is_overlap(self, hazard: Hazard, indexes: [Size]) -> Bool {
+  conditions = hazard.conditions
+  indexes.size == conditions.size
+    and every seat in 0..indexes.size {
       any state: State {
-        @is_consistent(state) and @has_begun(state, controller, indexes[controller])
+        @is_consistent(state) and @has_begun(state, conditions[seat], indexes[seat])
       }
     }
     and every first in 0..indexes.size {
       every second in 0..indexes.size {
-        first == second or not @ends_before(first, indexes[first], second, indexes[second])
+        first == second
+          or not @ends_before(
+            conditions[first],
+            indexes[first],
+            conditions[second],
+            indexes[second],
+          )
       }
     }
 }

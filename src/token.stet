@@ -1,20 +1,31 @@
 // The token, after Garg and Chase's detection of weak conjunctive predicates.
 //
-// It holds one candidate interval for each watched controller, starting with the first. A monitor
-// discards its candidate if that ended before another candidate began. Such an interval also ended
-// before all of the other controller's later ones, so it's in no overlap. When every candidate
-// stands, they are the earliest overlap. When a controller runs out, there's none.
-//
-// The watched controllers have the lowest numbers. The rest only relay messages.
+// Each hazard has its own. It has a seat for each of the hazard's conditions, in the same order,
+// and each seat holds one candidate interval, starting with the first. A monitor discards its
+// candidate if that ended before another candidate began. Such an interval also ended before all of
+// the other condition's later ones, so it's in no overlap. When every candidate stands, they are
+// the earliest overlap. When a condition runs out, there's none.
 part proofs/token
 
-import ./cell { Cell, State }
+import ./cell { Cell, Condition, Hazard, State }
 import ./history { History }
 
-// An interval, by its position in its controller's history.
-pub data IntervalId { controller: Size, index: Size }
+// An interval, by its condition's position in the hazard, and its own among that condition's.
+pub data IntervalId { seat: Size, index: Size }
 
-// What the token knows about one watched controller.
+// An interval that was ruled out, because it ended before `successor` began.
+pub data Discard { interval: IntervalId, successor: IntervalId, hop: Size }
+
+pub spec fn Discard.is_true(self, cell: Cell, hazard: Hazard) -> Bool {
+  Discard { interval, successor, .. } = self
+  earlier = hazard.conditions.get(interval.seat) else return false
+  later = hazard.conditions.get(successor.seat) else return false
+  interval.seat != successor.seat
+    and successor.index < cell.interval_count(later)
+    and cell.ends_before(earlier, interval.index, later, successor.index)
+}
+
+// What the token knows about one condition. The events are those of its controller.
 pub data Seat {
   candidate: Size = 0,           // Every interval before this one has been discarded.
   held_through: Int = -1,        // The candidate still held after this event.
@@ -26,39 +37,44 @@ fn Seat.stands(self) -> Bool { @heard <= @held_through }
 
 pub type Token {
   pub readonly seats: List<Seat>,
-  exhausted: Size? = none,  // A controller whose complete history has no candidate left.
+  exhausted: Size? = none,  // A seat whose complete history has no candidate left.
   is_complete: List<Bool>,  // For every controller, whether its history is known to be complete.
 }
-  claim @seats.size <= @is_complete.size
 
 pub type Verdict =
-  | overlap(indexes: List<Size>)  // One interval for each watched controller.
+  | overlap(indexes: List<Size>)  // One interval for each seat.
   | all_clear(exhausted: Size)
 
-pub type Next = visit(Size) | announce(Verdict)
+pub type Next = visit(controller: Size) | announce(Verdict)
 
 // Whether a verdict keeps the spec's promises.
-pub spec fn Verdict.is_right(self, cell: Cell) -> Bool {
+pub spec fn Verdict.is_right(self, cell: Cell, hazard: Hazard) -> Bool {
   match self {
-    // The overlap is real, and no overlap has an earlier interval at any controller.
-    :overlap(indexes) => cell.is_overlap(indexes) and every rival: List<Size> {
-      if cell.is_overlap(rival) {
-        every controller in 0..indexes.size { indexes[controller] <= rival[controller] }
+    // The overlap is real, and no overlap has an earlier interval of any condition.
+    :overlap(indexes) => cell.is_overlap(hazard, indexes) and every rival: List<Size> {
+      if cell.is_overlap(hazard, rival) {
+        every seat in 0..indexes.size { indexes[seat] <= rival[seat] }
       }
     }
 
     // No history is missing, there's no overlap, and the conditions never all hold.
     :all_clear(_) => every script in cell.scripts { script.has_end }
-      and every rival: List<Size> { not cell.is_overlap(rival) }
-      and cell.is_safe()
+      and every rival: List<Size> { not cell.is_overlap(hazard, rival) }
+      and cell.is_safe(hazard)
   }
 }
 
 // The token is never passed more often than this, not counting resends.
-pub spec fn max_passes(cell: Cell) -> Int {
-  range_list(0, cell.watched_count).sum(controller => cell.events_at(controller).size + 1)
+pub spec fn max_passes(cell: Cell, hazard: Hazard) -> Int {
+  range_list(0, hazard.conditions.size).sum(seat => events_for(cell, hazard, seat) + 1)
     + cell.scripts.size
     + 1
+}
+
+// How many events a seat's controller has.
+spec fn events_for(cell: Cell, hazard: Hazard, seat: Int) -> Int {
+  condition = hazard.conditions.get(seat) else return 0
+  cell.events_at(condition.controller).size
 }
 
 // Whether the token carries a monitor's word that its history is complete.
@@ -66,32 +82,39 @@ pub spec fn Token.vouches_for(self, controller: Size) -> Bool {
   @is_complete.get(controller) is some(true)
 }
 
-pub fn Token.new(watched_count: Size, controller_count: Size) -> Token {
-  require watched_count <= controller_count
-
+pub fn Token.new(hazard: Hazard, controller_count: Size) -> Token {
   claim every cell: Cell {
-    if cell.watched_count == watched_count and cell.scripts.size == controller_count {
-      result.agrees_with(cell) and result.next() == :visit(0) and result.progress(cell) == 0
+    if hazard.fits(cell) and cell.scripts.size == controller_count {
+      result.agrees_with(cell, hazard)
+        and result.next(hazard) == :visit(hazard.conditions[0].controller)
+        and result.progress(cell, hazard) == 0
     }
   }
 
   claim every controller: Size { not result.vouches_for(controller) }
 
   Token {
-    seats: List.filled(watched_count, Seat {}),
+    seats: List.filled(hazard.conditions.size, Seat {}),
     is_complete: List.filled(controller_count, false),
   }
 }
 
-// Applies what a monitor knows of its own controller. If that isn't enough, `next` names the same
-// monitor again, which keeps the token until it knows more.
-pub fn Token.visit(edit self, controller: Size, history: History) {
-  require controller < @is_complete.size
+// Applies what a monitor knows of its own controller, and returns what that rules out on this hop.
+// If it isn't enough, `next` names the same monitor again, which keeps the token until it knows
+// more.
+pub fn Token.visit(
+  edit self,
+  hazard: Hazard,
+  controller: Size,
+  history: History,
+  hop: Size,
+) -> List<Discard> {
+  require controller < @is_complete.size, @seats.size == hazard.conditions.size
 
   // A visit keeps the token true, in whatever order visits come and however little has been seen.
   claim every cell: Cell {
-    if (old self).agrees_with(cell) and history.is_record_of(cell, controller) {
-      @agrees_with(cell)
+    if (old self).agrees_with(cell, hazard) and history.is_record_of(cell, controller) {
+      @agrees_with(cell, hazard) and every discard in result { discard.is_true(cell, hazard) }
     }
   }
 
@@ -102,24 +125,49 @@ pub fn Token.visit(edit self, controller: Size, history: History) {
 
   // The token only leaves a monitor that has taken it closer to a verdict.
   claim every cell: Cell {
-    if (old self).agrees_with(cell)
+    if (old self).agrees_with(cell, hazard)
         and history.is_record_of(cell, controller)
-        and (old self).next() == :visit(controller) {
-      @progress(cell) >= (old self).progress(cell) + Int(@next() != :visit(controller))
+        and (old self).next(hazard) == :visit(controller) {
+      @progress(cell, hazard)
+        >= (old self).progress(cell, hazard) + Int(@next(hazard) != :visit(controller))
     }
   }
 
   // The token never waits at a complete history.
-  claim if history.is_complete { @next() != :visit(controller) }
+  claim if history.is_complete { @next(hazard) != :visit(controller) }
 
   @is_complete[controller] = history.is_complete
-  if controller >= @seats.size or @seats[controller].stands() { return }
+  var discards = List<Discard>()
+  if @unsettled_seat(hazard, controller) is some(seat) {
+    first = @seats[seat].candidate
+    @advance(hazard, seat, history)
+    for index in first..@seats[seat].candidate {
+      successor =
+        @seats[seat].heard_by else panic("an interval was discarded that nobody had heard of")
+      discards.push(Discard { interval: IntervalId { seat, index }, successor, hop })
+    }
+  }
 
-  heard = @seats[controller].heard
-  candidate = first_not_ended(history, @seats[controller].candidate, heard)
-  @seats[controller].candidate = candidate
+  discards
+}
+
+// Returns the first of a controller's seats whose candidate doesn't stand.
+fn Token.unsettled_seat(self, hazard: Hazard, controller: Size) -> Size? {
+  for seat, condition in hazard.conditions {
+    if condition.controller == controller and not @seats[seat].stands() { return seat }
+  }
+
+  none
+}
+
+// Moves a seat on to the first interval that may still be in an overlap. That stands, unless the
+// history doesn't go far enough.
+fn Token.advance(edit self, hazard: Hazard, seat: Size, history: History) {
+  heard = @seats[seat].heard
+  candidate = first_not_ended(history, @seats[seat].candidate, heard)
+  @seats[seat].candidate = candidate
   interval = history.intervals.get(candidate) else {
-    if history.is_complete { @exhausted = controller }
+    if history.is_complete { @exhausted = seat }
     return
   }
 
@@ -128,25 +176,27 @@ pub fn Token.visit(edit self, controller: Size, history: History) {
   held_through = history.held_through(interval)
   if held_through < heard { return }
 
-  @seats[controller].held_through = held_through
+  @seats[seat].held_through = held_through
   spec standing = @seats
-  for peer in 0..@seats.size {
+  for peer, condition in hazard.conditions {
     invariant @seats.size == standing.size
-    invariant every each, seat in @seats { seat.held_through == standing[each].held_through }
+    invariant every each in 0..@seats.size {
+      @seats[each].held_through == standing[each].held_through
+    }
 
-    count = interval.began.heard_of(peer)
-    if peer != controller and count > @seats[peer].heard {
+    count = interval.began.heard_of(condition.controller)
+    if peer != seat and count > @seats[peer].heard {
       @seats[peer].heard = count
-      @seats[peer].heard_by = IntervalId { controller, index: candidate }
+      @seats[peer].heard_by = IntervalId { seat, index: candidate }
     }
   }
 
   prove every cell: Cell {
-    if heard <= cell.events_at(controller).size {
-      events_covered(@seats, cell) > events_covered(old @seats, cell)
+    if heard <= events_for(cell, hazard, seat) {
+      events_covered(@seats, cell, hazard) > events_covered(old @seats, cell, hazard)
     }
   } by {
-    covers_more(old @seats, @seats, cell, controller)
+    covers_more(old @seats, @seats, cell, hazard, seat)
   }
 }
 
@@ -162,9 +212,9 @@ fn first_not_ended(history: History, start: Size, event: Size) -> Size {
   }
 
   claim every cell: Cell {
-    every controller: Size {
-      if history.is_record_of(cell, controller) and result > start {
-        result <= cell.ended_by(controller, event)
+    every condition: Condition {
+      if history.is_record_of(cell, condition.controller) and result > start {
+        result <= cell.ended_by(condition, event)
       }
     }
   }
@@ -179,9 +229,11 @@ fn first_not_ended(history: History, start: Size, event: Size) -> Size {
   index
 }
 
-pub fn Token.next(self) -> Next {
+pub fn Token.next(self, hazard: Hazard) -> Next {
   claim every cell: Cell {
-    if @agrees_with(cell) and result is :announce(verdict) { verdict.is_right(cell) }
+    if @agrees_with(cell, hazard) and result is :announce(verdict) {
+      verdict.is_right(cell, hazard)
+    }
   }
 
   claim if result is :announce(:all_clear(_)) {
@@ -194,6 +246,9 @@ pub fn Token.next(self) -> Next {
     return :announce(:all_clear(exhausted))
   }
 
-  if @seats.find_where(seat => not seat.stands()) is some(controller) { return :visit(controller) }
+  if @seats.find_where(seat => not seat.stands()) is some(unsettled) {
+    return :visit(hazard.conditions[unsettled].controller)
+  }
+
   :announce(:overlap(@seats.map(seat => seat.candidate)))
 }

@@ -4,7 +4,7 @@ part of simulation
 // All that holds while these packets are still to be handed to the network.
 spec fn Simulation.is_ready_to_send(self, cell: Cell, unsent: [Packet]) -> Bool {
   @agrees_with(cell)
-    and every packet in unsent { could_send(@monitors, cell, packet) }
+    and every packet in unsent { could_send(@monitors, cell, @hazard, packet) }
     and @has_one_token_with(unsent)
     and every number in 0..@monitors.size { @keeps_token_moving(number, unsent) }
     and @keeps_controllers_moving(cell, none)
@@ -25,17 +25,18 @@ spec fn Simulation.is_ready_to_handle(self, cell: Cell, occurrence: Occurrence) 
     and @keeps_controllers_moving(cell, occurrence)
 }
 
-spec fn Simulation.has_settings(self, faults: Faults, cuts: Cuts) -> Bool {
-  identical(@network.faults, faults) and identical(@cuts, cuts)
+spec fn Simulation.has_settings(self, hazard: Hazard, faults: Faults, cuts: Cuts) -> Bool {
+  identical(@hazard, hazard) and identical(@network.faults, faults) and identical(@cuts, cuts)
 }
 
 pub spec fn Simulation.agrees_with(self, cell: Cell) -> Bool {
-  @controllers.size == cell.scripts.size
+  @hazard.fits(cell)
+    and @controllers.size == cell.scripts.size
     and @monitors.size == cell.scripts.size
     and @undelivered_records.size == cell.scripts.size
     and all_follow(@controllers, cell)
     and every number, monitor in @monitors {
-      monitor.number == number and monitor.agrees_with(cell)
+      monitor.number == number and monitor.agrees_with(cell, @hazard)
     }
     and knows_only_the_past(@controllers)
     and vouches_truly(@monitors)
@@ -81,13 +82,13 @@ spec fn Simulation.allows(self, cell: Cell, occurrence: Occurrence) -> Bool {
     :envelope(envelope) => envelope.is_true(cell) and every peer in 0..@controllers.size {
       envelope.stamp.heard_of(peer) <= @controllers[peer].event_count()
     }
-    :packet(packet) => could_send(@monitors, cell, packet)
+    :packet(packet) => could_send(@monitors, cell, @hazard, packet)
     :step(_) | :record(_) | :timeout(_, _) => true
   }
 }
 
-spec fn could_send(monitors: [Monitor], cell: Cell, packet: Packet) -> Bool {
-  packet.agrees_with(cell) and every peer in 0..monitors.size {
+spec fn could_send(monitors: [Monitor], cell: Cell, hazard: Hazard, packet: Packet) -> Bool {
+  packet.agrees_with(cell, hazard) and every peer in 0..monitors.size {
     if packet.body is :token(token) and token.vouches_for(peer) {
       monitors[peer].history.is_complete
     }

@@ -2,105 +2,108 @@
 // `Token.next` follows from it.
 part of token
 
-pub spec fn Token.agrees_with(self, cell: Cell) -> Bool {
-  @seats.size == cell.watched_count
+pub spec fn Token.agrees_with(self, cell: Cell, hazard: Hazard) -> Bool {
+  hazard.fits(cell)
+    and @seats.size == hazard.conditions.size
     and @is_complete.size == cell.scripts.size
-    and every controller in 0..@seats.size { has_witness(@seats, cell, controller) }
-    and every controller in 0..@seats.size { stands_truly(@seats, cell, controller) }
-    and every controller, seat in @seats { seat.heard <= cell.events_at(controller).size }
-    and skips_no_overlap(@seats, cell)
+    and every at in 0..@seats.size { has_witness(@seats, cell, hazard, at) }
+    and every at in 0..@seats.size { stands_truly(@seats, cell, hazard, at) }
+    and every at, seat in @seats { seat.heard <= events_for(cell, hazard, at) }
+    and skips_no_overlap(@seats, cell, hazard)
     and every controller, script in cell.scripts {
       if @is_complete[controller] { script.has_end }
     }
-    and if @exhausted is some(controller) {
-      controller < @seats.size and @seats[controller].candidate >= cell.interval_count(controller)
+    and if @exhausted is some(at) {
+      at < @seats.size and @seats[at].candidate >= cell.interval_count(hazard.conditions[at])
     }
 }
 
-// The event that a seat calls `heard` really comes before the beginning of another controller's
+// The event that a seat calls `heard` really comes before the beginning of another seat's
 // candidate, or of an interval before that. Every discarded interval had ended by that event.
-spec fn has_witness(seats: [Seat], cell: Cell, controller: Size) -> Bool {
-  require controller < seats.size
+spec fn has_witness(seats: [Seat], cell: Cell, hazard: Hazard, at: Size) -> Bool {
+  require at < seats.size == hazard.conditions.size
 
-  seat = seats[controller]
+  seat = seats[at]
+  conditions = hazard.conditions
   witness = seat.heard_by else return seat.heard == 0 and seat.candidate == 0
-  witness.controller < seats.size
-    and witness.controller != controller
-    and witness.index <= seats[witness.controller].candidate
-    and witness.index < cell.interval_count(witness.controller)
-    and seat.candidate <= cell.ended_by(controller, seat.heard)
+  witness.seat < seats.size
+    and witness.seat != at
+    and witness.index <= seats[witness.seat].candidate
+    and witness.index < cell.interval_count(conditions[witness.seat])
+    and seat.candidate <= cell.ended_by(conditions[at], seat.heard)
     and every state: State {
-      if cell.is_consistent(state) and cell.has_begun(state, witness.controller, witness.index) {
-        state.heard_of(controller) >= seat.heard
+      if cell.is_consistent(state)
+          and cell.has_begun(state, conditions[witness.seat], witness.index) {
+        state.heard_of(conditions[at].controller) >= seat.heard
       }
     }
 }
 
-// A candidate that stands held for as long as its seat says, and can begin with no more of the
-// other controllers' events than their seats count.
-spec fn stands_truly(seats: [Seat], cell: Cell, controller: Size) -> Bool {
-  require controller < seats.size
+// A candidate that stands held for as long as its seat says, and can begin with no more events than
+// the other seats count.
+spec fn stands_truly(seats: [Seat], cell: Cell, hazard: Hazard, at: Size) -> Bool {
+  require at < seats.size == hazard.conditions.size
 
-  seat = seats[controller]
+  seat = seats[at]
+  conditions = hazard.conditions
   if seat.heard > seat.held_through { return true }
-  cell.ended_by(controller, seat.held_through) <= seat.candidate and any state: State {
+  cell.ended_by(conditions[at], seat.held_through) <= seat.candidate and any state: State {
     cell.is_consistent(state)
-      and cell.has_begun(state, controller, seat.candidate)
+      and cell.has_begun(state, conditions[at], seat.candidate)
       and every peer in 0..seats.size {
-        peer == controller or state.heard_of(peer) <= seats[peer].heard
+        peer == at or state.heard_of(conditions[peer].controller) <= seats[peer].heard
       }
   }
 }
 
-spec fn skips_no_overlap(seats: [Seat], cell: Cell) -> Bool {
-  require seats.size == cell.watched_count
+spec fn skips_no_overlap(seats: [Seat], cell: Cell, hazard: Hazard) -> Bool {
+  require seats.size == hazard.conditions.size
 
   every rival: List<Size> {
-    if cell.is_overlap(rival) {
-      every controller in 0..seats.size { seats[controller].candidate <= rival[controller] }
+    if cell.is_overlap(hazard, rival) {
+      every at in 0..seats.size { seats[at].candidate <= rival[at] }
     }
   }
 }
 
 // Every pass of the token is paid for by one of these steps, of which there are only so many: a
-// candidate is found to hold through a later event, a controller runs out, or after that, one more
+// candidate is found to hold through a later event, a condition runs out, or after that, one more
 // history is vouched for.
-pub spec fn Token.progress(self, cell: Cell) -> Int {
-  events_covered(@seats, cell)
+pub spec fn Token.progress(self, cell: Cell, hazard: Hazard) -> Int {
+  events_covered(@seats, cell, hazard)
     + if @exhausted is none { 0 } else { 1 + @is_complete.count(is_complete => is_complete) }
 }
 
-spec fn events_covered(seats: [Seat], cell: Cell) -> Int {
-  range_list(0, seats.size).sum(controller => covered_at(seats, cell, controller))
+spec fn events_covered(seats: [Seat], cell: Cell, hazard: Hazard) -> Int {
+  range_list(0, seats.size).sum(at => covered_at(seats, cell, hazard, at))
 }
 
-spec fn covered_at(seats: [Seat], cell: Cell, controller: Int) -> Int {
-  seat = seats.get(controller) else return 0
-  min(seat.held_through, cell.events_at(controller).size) + 1
+spec fn covered_at(seats: [Seat], cell: Cell, hazard: Hazard, at: Int) -> Int {
+  seat = seats.get(at) else return 0
+  min(seat.held_through, events_for(cell, hazard, at)) + 1
 }
 
-pub proof fn progress_is_limited(token: Token, cell: Cell) {
-  about token.progress(cell)
+pub proof fn progress_is_limited(token: Token, cell: Cell, hazard: Hazard) {
+  about token.progress(cell, hazard)
 
-  require token.agrees_with(cell)
+  require token.agrees_with(cell, hazard)
 
-  claim token.progress(cell) <= max_passes(cell)
+  claim token.progress(cell, hazard) <= max_passes(cell, hazard)
 }
 
-proof fn covers_more(before: [Seat], after: [Seat], cell: Cell, controller: Size) {
-  require controller < before.size == after.size
+proof fn covers_more(before: [Seat], after: [Seat], cell: Cell, hazard: Hazard, at: Size) {
+  require at < before.size == after.size
   require every peer in 0..before.size {
-    peer == controller or before[peer].held_through == after[peer].held_through
+    peer == at or before[peer].held_through == after[peer].held_through
   }
 
-  require before[controller].held_through
-    < min(after[controller].held_through, cell.events_at(controller).size)
-  claim events_covered(before, cell) < events_covered(after, cell)
+  require before[at].held_through < min(after[at].held_through, events_for(cell, hazard, at))
+  claim events_covered(before, cell, hazard) < events_covered(after, cell, hazard)
 
   sum_differs_at(
     range_list(0, before.size),
-    controller,
-    peer => covered_at(before, cell, peer),
-    peer => covered_at(after, cell, peer),
+    at,
+    peer => covered_at(before, cell, hazard, peer),
+    peer => covered_at(after, cell, hazard, peer),
   )
 }
