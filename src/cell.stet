@@ -13,12 +13,13 @@ part states, proofs/states
 // If a label is used again between two controllers, the nth receive takes the nth send.
 pub data Message { label: Text, from: Size, to: Size, repeat: Size }
 
-pub type Action = on | off | send(Message) | receive(Message)
+// A controller numbers its conditions from 0, in the order that they're declared.
+pub type Action = on(condition: Size) | off(condition: Size) | send(Message) | receive(Message)
 pub data Event { action: Action, line: Int }
 
 pub data Script {
   name: Text,
-  condition: Text?,  // A relay has none.
+  conditions: List<Text> = [],  // A relay has none.
   events: List<Event> = [],
   has_end: Bool = false,  // Without an `end`, more may have happened than the file says.
 }
@@ -31,7 +32,7 @@ pub type Cell { pub readonly scripts: List<Script> }
 pub spec fn Script.has_sound_messages(self, number: Int) -> Bool {
   every at, event in @events {
     match event.action {
-      :on | :off => true
+      :on(_) | :off(_) => true
       :send(message) => message.from == number
         and every earlier in 0..at { @events[earlier].action != event.action }
       :receive(message) => message.to == number
@@ -42,7 +43,7 @@ pub spec fn Script.has_sound_messages(self, number: Int) -> Bool {
 
 pub fn Cell.find(self, name: Str) -> Size? { @scripts.find_where(script => script.name == name) }
 
-pub data Condition { controller: Size }
+pub data Condition { controller: Size, number: Size }
 
 // Asks whether these conditions could all hold at once.
 pub data Hazard { name: Text, conditions: List<Condition> }
@@ -65,6 +66,11 @@ pub table Mistake     | message: Str {
   bad_name            | "a name can't contain `:` or `=`"
   declared_twice      | "this controller is already declared"
   declared_late       | "controllers have to be declared before the first event"
+  condition_twice     | "this condition is already declared"
+  condition_late      | "conditions have to be declared before the first event"
+  watched_relay       | "a controller can't be both watched and a relay"
+  unknown_condition   | "this names a condition that isn't declared"
+  unnamed_condition   | "this controller has several conditions, so say which one"
   unknown_controller  | "this names a controller that isn't declared"
   nothing_watched     | "expected at least one `watch NAME CONDITION` by here"
   relay_has_condition | "a relay has no condition to turn on or off"
@@ -82,18 +88,20 @@ pub type Parser {
   scripts: List<Script> = [],
   numbers: Map<Text, Size> = Map(),
   watched_count: Size = 0,
+  conditions: Map<(Size, Text), Condition> = Map(),  // By controller and name, in the file's order.
   has_events: Bool = false,
-  conditions_on: Set<Size> = Set(),
+  conditions_on: Set<Condition> = Set(),
   sends: Map<Route, Size> = Map(),
   receives: Map<Route, Size> = Map(),
 }
   claim @watched_count <= @scripts.size
+  claim every _, condition in @conditions { condition.controller < @scripts.size }
   claim @has_events or every script in @scripts { script.events.is_empty() }
   claim every number, script in @scripts { script.has_sound_messages(number) }
   claim every script in @scripts {
     every event in script.events {
       match event.action {
-        :on | :off => true
+        :on(_) | :off(_) => true
         :send(message) => is_counted(message, @sends)
         :receive(message) => is_counted(message, @receives)
       }
@@ -115,11 +123,11 @@ pub fn Parser.add_line(edit self, bytes: [u8]) {
 }
 
 pub fn Parser.finish(take self) -> Description {
-  if @watched_count == 0 {
+  if @conditions.is_empty() {
     fail InvalidLine { line: max(@line, 1), mistake: :nothing_watched }
   }
 
-  conditions = List.filled_by(@watched_count, controller => Condition { controller })
+  conditions = @conditions.values()
   Description { cell: Cell { scripts: @scripts }, hazards: [Hazard { name: "all", conditions }] }
 }
 
@@ -137,8 +145,8 @@ fn Parser.read(edit self, bytes: [u8]) {
 
   match words {
     [] => {}
-    ["watch", name, _, ..] => @declare(name, words[2..].join(" "))
-    ["relay", name] => @declare(name, none)
+    ["watch", name, _, ..] => @watch(name, words[2..].join(" "))
+    ["relay", name] => @declare(name, is_watched: false)
     [first, ..] => {
       name = first.strip_suffix(":") else fail Mistake.bad_line
       @add_event(name, words[1..])
@@ -146,15 +154,36 @@ fn Parser.read(edit self, bytes: [u8]) {
   }
 }
 
-fn Parser.declare(edit self, name: Str, take condition: Text?) {
+fn Parser.watch(edit self, name: Str, condition: Str) {
+  if not @is_watched(name) { @declare(name, is_watched: true) }
+  if @has_events { fail Mistake.condition_late }
+  controller = @number_of(name)
+  key: (Size, Text) = (controller, condition)
+  if @conditions.has(key) { fail Mistake.condition_twice }
+
+  @conditions[key] = Condition { controller, number: @scripts[controller].conditions.size }
+  @scripts[controller].conditions.push(condition)
+}
+
+fn Parser.is_watched(self, name: Str) -> Bool {
+  @numbers.get(name) is some(number) and number < @watched_count
+}
+
+// Only a relay's number can change, so the conditions that are already declared stay as they are.
+fn Parser.declare(edit self, name: Str, is_watched: Bool) {
   // Otherwise a file that was cut short could lose a whole controller, and still look complete.
   if @has_events { fail Mistake.declared_late }
   if name.has(':') or name.has('=') { fail Mistake.bad_name }
-  if @numbers.has(name) { fail Mistake.declared_twice }
+  if @numbers.has(name) {
+    fail if is_watched == @is_watched(name) {
+      Mistake.declared_twice
+    } else {
+      Mistake.watched_relay
+    }
+  }
 
-  is_watched = condition is not none
   position = if is_watched { @watched_count } else { @scripts.size }
-  @scripts.insert(position, Script { name, condition })
+  @scripts.insert(position, Script { name })
   if is_watched { @watched_count += 1 }
   for number in position..@scripts.size { @numbers[@scripts[number].name] = number }
 }
@@ -165,8 +194,8 @@ fn Parser.add_event(edit self, name: Str, words: [Str]) {
   if @scripts[number].has_end { fail Mistake.after_end }
 
   action: Action = match words {
-    ["on"] => @switch(number, true)
-    ["off"] => @switch(number, false)
+    ["on", ..] => @switch(number, words[1..], true)
+    ["off", ..] => @switch(number, words[1..], false)
     ["send", label, "to", peer] => {
       route = Route { label, from: number, to: @number_of(peer) }
       :send(next_message(edit @sends, route))
@@ -189,14 +218,24 @@ fn Parser.number_of(self, name: Str) -> Size {
   @numbers.get(name) else fail Mistake.unknown_controller
 }
 
-fn Parser.switch(edit self, number: Size, is_on: Bool) -> Action {
-  if number >= @watched_count { fail Mistake.relay_has_condition }
-  if is_on == @conditions_on.has(number) {
+fn Parser.condition_of(self, controller: Size, words: [Str]) -> Condition {
+  @conditions.get((controller, words.join(" "))) else fail Mistake.unknown_condition
+}
+
+fn Parser.switch(edit self, controller: Size, words: [Str], is_on: Bool) -> Action {
+  condition = match (@scripts[controller].conditions.size, words.size) {
+    (0, _) => fail Mistake.relay_has_condition
+    (1, 0) => Condition { controller, number: 0 }
+    (_, 0) => fail Mistake.unnamed_condition
+    else => @condition_of(controller, words)
+  }
+
+  if is_on == @conditions_on.has(condition) {
     fail if is_on { Mistake.already_on } else { Mistake.already_off }
   }
 
-  if is_on { _ = @conditions_on.add(number) } else { _ = @conditions_on.swap_remove(number) }
-  if is_on { :on } else { :off }
+  if is_on { _ = @conditions_on.add(condition) } else { _ = @conditions_on.swap_remove(condition) }
+  if is_on { :on(condition.number) } else { :off(condition.number) }
 }
 
 fn next_message(edit counts: Map<Route, Size>, route: Route) -> Message {

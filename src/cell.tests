@@ -7,11 +7,31 @@ test "watched controllers come before relays, however they're declared" {
   cell = description.cell
   expect description.hazards == [Hazard { ..hazard_of([0, 1]), name: "all" }]
   expect cell.scripts == [
-    Script { name: "clamp", condition: "wide open" },
-    Script { name: "arm", condition: "moving" },
-    Script { name: "plc", condition: none, has_end: true },
+    Script { name: "clamp", conditions: ["wide open"] },
+    Script { name: "arm", conditions: ["moving"] },
+    Script { name: "plc", has_end: true },
   ]
   expect cell.find("plc") == 2 and cell.find("press") is none
+}
+
+test "a controller's conditions switch separately, and `all` has them in the order declared" {
+  description = parse("""
+    relay plc
+    watch arm moving
+    watch door open
+    watch arm very hot
+    arm: on very  hot
+    arm: on moving
+    arm: off very hot
+    door: on open
+    door: off
+    """)
+  scripts = description.cell.scripts
+  expect scripts.map(script => script.conditions) == [["moving", "very hot"], ["open"], []]
+  expect scripts.map(script => script.events.map(event => event.action))
+    == [[:on(1), :on(0), :off(1)], [:on(0), :off(0)], []]
+  expect description.hazards[0].conditions.map(each => (each.controller, each.number))
+    == [(0, 0), (1, 0), (0, 1)]
 }
 
 test "the nth receive of a label takes its nth send" {
@@ -72,8 +92,8 @@ test "a file is read as it was written, however its lines are mixed" (seed: Int)
       == lines.filter(line => line.starts_with("{script.name}:") and not line.ends_with("end"))
 
     steps = script.events.map(event => match event.action {
-      :on => Step.on
-      :off => Step.off
+      :on(number) => Step.on(number)
+      :off(number) => Step.off(number)
       :send(message) => Step.send(numbers[message.to], 0)
       :receive(message) => {
         at = cell.scripts[message.from].events.find_where(sent => sent.action == :send(message))
@@ -133,7 +153,17 @@ expect mistake_in("watch a") == (1, :bad_line)
 expect mistake_in("watch a x\na on") == (2, :bad_line)
 expect mistake_in("watch a x\na: send go") == (2, :bad_event)
 expect mistake_in("watch a: x") == (1, :bad_name)
-expect mistake_in("watch a x\nrelay a") == (2, :declared_twice)
+expect mistake_in("watch a x\nrelay a") == (2, :watched_relay)
+expect mistake_in("relay a\nwatch a x") == (2, :watched_relay)
+expect mistake_in("relay a\nrelay a") == (2, :declared_twice)
+expect mistake_in("watch a x y\nwatch a x\nwatch a x  y") == (3, :condition_twice)
+expect mistake_in("watch a x\na: on\nwatch a y") == (3, :condition_late)
+expect mistake_in("watch a x\nwatch b y\na: on y") == (3, :unknown_condition)
+expect mistake_in("watch a x y\na: on x") == (2, :unknown_condition)
+expect mistake_in("watch a x\nwatch a y\na: on") == (3, :unnamed_condition)
+expect mistake_in("watch a x\nwatch a y\na: on x\na: off") == (4, :unnamed_condition)
+expect mistake_in("watch a x\nwatch a y\na: on x\na: off y") == (4, :already_off)
+expect mistake_in("watch a x\na: on x\na: on") == (3, :already_on)
 expect mistake_in("watch a x\na: end\nwatch b x") == (3, :declared_late)
 expect mistake_in("watch a x\nb: on") == (2, :unknown_controller)
 expect mistake_in("watch a x\na: receive go from b") == (2, :unknown_controller)

@@ -126,13 +126,13 @@ pub fn Controller.step(edit self, script: Script) -> Output? {
   }
 
   match event.action {
-    :on => {
+    :on(condition) => {
       @clock.tick(@number)
-      Output { record: :began(@clock) }
+      Output { record: :began(condition, @clock) }
     }
-    :off => {
+    :off(condition) => {
       @clock.tick(@number)
-      Output { record: :ended }
+      Output { record: :ended(condition) }
     }
     :send(message) => {
       @clock.tick(@number)

@@ -38,7 +38,7 @@ const relayed = """
 
 test "a beginning counts what was heard through others, and not what's still in the inbox" {
   (_, records) = run_all(relayed)
-  :began(clock) = records[1][2] else panic("the arm's third event is `on`")
+  :began(_, clock) = records[1][2] else panic("the arm's third event is `on`")
   expect [0, 1, 2].map(peer => clock.heard_of(peer)) == [4, 3, 2]
 }
 
@@ -48,7 +48,7 @@ test "a beginning's clock is the earliest state that the model can reach with it
   states = story.states()
   for number, records in run_all(story.text()).1 {
     for at, record in records {
-      :began(clock) = record else continue
+      :began(_, clock) = record else continue
       begun = states.filter(state => state[number] > at)
       for peer in 0..story.steps.size {
         expect begun.map(state => state[peer]).min() == clock.heard_of(peer)

@@ -7,7 +7,8 @@ import ./token { Discard }
 
 // Returns the recorded intervals of one of the hazard's conditions.
 pub fn intervals(simulation: Simulation, seat: Size) -> [Interval] {
-  simulation.monitors[simulation.hazard.conditions[seat].controller].history.intervals
+  condition = simulation.hazard.conditions[seat]
+  simulation.monitors[condition.controller].history.intervals(condition.number)
 }
 
 // Returns where each controller has to pause for an overlap's intervals to hold at once.
@@ -102,12 +103,15 @@ fn ruled_out_counts(discards: [Discard], seat_count: Size) -> List<Size> {
   counts
 }
 
-// Returns the messages that make a discarded interval end before its successor begins.
+// Returns the messages that make a discarded interval end before its successor begins on another
+// controller.
 pub fn messages(cell: Cell, simulation: Simulation, discard: Discard) -> List<read Receipt> {
   proved require simulation.agrees_with(cell) and discard.is_true(cell, simulation.hazard)
 
   spec earlier = simulation.hazard.conditions[discard.interval.seat]
   spec later = simulation.hazard.conditions[discard.successor.seat]
+  proved require earlier.controller != later.controller
+
   claim is_chain(cell, result)
 
   // The first is sent after the interval has ended.

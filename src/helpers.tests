@@ -14,7 +14,10 @@ pub fn run_text(text: Str, faults: Faults, cuts: Cuts) -> Simulation {
   simulation.run(description.cell, description.hazards[0], faults, cuts)
 }
 
-// Returns the hazard of these controllers' conditions.
+// Returns the hazard of these controllers' first conditions.
 pub fn hazard_of(controllers: [Size]) -> Hazard {
-  Hazard { name: "test", conditions: controllers.map(controller => Condition { controller }) }
+  Hazard {
+    name: "test",
+    conditions: controllers.map(controller => Condition { controller, number: 0 }),
+  }
 }

@@ -1,4 +1,4 @@
-// What a monitor knows of its own controller: the intervals in which the condition held.
+// What a monitor knows of its own controller: the intervals in which each condition held.
 import ./cell { Cell, Condition }
 import ./vector_clock { VectorClock }
 
@@ -6,17 +6,18 @@ pub type EventNumber = Size where it >= 1
 
 // What a controller tells its monitor, in order. Each but the last stands for one event.
 pub type Record =
-  | began(VectorClock)  // The condition began to hold.
-  | ended               // It stopped holding.
-  | message             // A message was sent or received.
-  | complete            // Nothing more will happen.
+  | began(condition: Size, VectorClock)  // A condition began to hold.
+  | ended(condition: Size)               // It stopped holding.
+  | message                              // A message was sent or received.
+  | complete                             // Nothing more will happen.
 
 // Whether this is what a controller's nth record should say, counting from 1.
 pub spec fn Record.is_true(self, cell: Cell, controller: Size, nth: Int) -> Bool {
   action = cell.action(controller, nth)
   match self {
-    :began(clock) => action is some(:on) and cell.is_clock_at(clock, controller, nth)
-    :ended => action is some(:off)
+    :began(condition, clock) =>
+      action == :on(condition) and cell.is_clock_at(clock, controller, nth)
+    :ended(condition) => action == :off(condition)
     :message => action is some(:send(_) | :receive(_))
     :complete => cell.scripts.get(controller) is some(script)
       and script.has_end
@@ -24,14 +25,11 @@ pub spec fn Record.is_true(self, cell: Cell, controller: Size, nth: Int) -> Bool
   }
 }
 
-// A stretch of one controller's events through which its condition held.
+// A stretch of one controller's events through which a condition held.
 pub data Interval { began: VectorClock, ended: EventNumber? }
 
-pub type History {
-  pub readonly intervals: List<Interval> = [],
-  pub readonly event_count: Size = 0,
-  pub readonly is_complete: Bool = false,
-}
+// One condition's intervals, in order.
+type Timeline { intervals: List<Interval> = [] }
   // A controller never forgets what it has heard of.
   claim every later in 0..@intervals.size {
     every earlier in 0..later {
@@ -41,6 +39,16 @@ pub type History {
     }
   }
 
+pub type History {
+  timelines: List<Timeline> = [],  // This stops at the last condition that has ever held.
+  pub readonly event_count: Size = 0,
+  pub readonly is_complete: Bool = false,
+}
+
+pub fn History.intervals(self, condition: Size) -> [Interval] {
+  if condition < @timelines.size { @timelines[condition].intervals } else { [] }
+}
+
 pub fn History.new() -> History { History {} }
 
 pub spec fn History.record_count(self) -> Int { @event_count + Int(@is_complete) }
@@ -48,14 +56,28 @@ pub spec fn History.record_count(self) -> Int { @event_count + Int(@is_complete)
 // Whether this is what a controller's first events come to.
 pub spec fn History.is_record_of(self, cell: Cell, controller: Size) -> Bool {
   script = cell.scripts.get(controller) else return false
-  condition = Condition { controller }
   @event_count <= script.events.size
     and (not @is_complete or (script.has_end and @event_count == script.events.size))
-    and @intervals.size == cell.begun_by(condition, @event_count)
-    and @intervals.size == cell.ended_by(condition, @event_count) + Int(@is_holding())
-    and every index, interval in @intervals {
+    and every condition: Condition {
+      if condition.controller == controller {
+        are_intervals_of(@intervals(condition.number), cell, condition, @event_count)
+      }
+    }
+}
+
+// Whether these are a condition's intervals in its controller's first `count` events.
+pub spec fn are_intervals_of(
+  intervals: [Interval],
+  cell: Cell,
+  condition: Condition,
+  count: Int,
+) -> Bool {
+  is_holding = intervals.last() is some(last) and last.ended is none
+  intervals.size == cell.begun_by(condition, count)
+    and intervals.size == cell.ended_by(condition, count) + Int(is_holding)
+    and every index, interval in intervals {
       interval.is_true(cell, condition, index)
-        and (interval.ended is not none or index == @intervals.size - 1)
+        and (interval.ended is not none or index == intervals.size - 1)
     }
 }
 
@@ -71,7 +93,21 @@ pub spec fn Interval.is_true(self, cell: Cell, condition: Condition, index: Int)
     }
 }
 
-fn History.is_holding(self) -> Bool { @intervals.last() is some(last) and last.ended is none }
+fn Timeline.is_holding(self) -> Bool { @intervals.last() is some(last) and last.ended is none }
+
+fn Timeline.begin(edit self, take clock: VectorClock) {
+  if @is_holding() { panic("the condition already holds") }
+  if @intervals.last() is some(last) and not clock.includes(last.began) {
+    panic("the controller's clock went back")
+  }
+
+  @intervals.push(Interval { began: clock, ended: none })
+}
+
+fn Timeline.end(edit self, event: EventNumber) {
+  if not @is_holding() { panic("the condition doesn't hold") }
+  @intervals[@intervals.size - 1].ended = event
+}
 
 pub fn History.add(edit self, take record: Record) {
   require not @is_complete
@@ -90,19 +126,14 @@ pub fn History.add(edit self, take record: Record) {
   claim @is_complete == (old record is :complete)
 
   match take record {
-    :began(clock) => {
-      if @is_holding() { panic("the condition already holds") }
-      if @intervals.last() is some(last) and not clock.includes(last.began) {
-        panic("the controller's clock went back")
-      }
-
+    :began(condition, clock) => {
       @event_count += 1
-      @intervals.push(Interval { began: clock, ended: none })
+      @timelines.grow_to(condition + 1, Timeline {})
+      @timelines[condition].begin(clock)
     }
-    :ended => {
-      if not @is_holding() { panic("the condition doesn't hold") }
+    :ended(condition) => {
       @event_count += 1
-      @intervals[@intervals.size - 1].ended = @event_count
+      @timelines[condition].end(@event_count)
     }
     :message => @event_count += 1
     :complete => @is_complete = true

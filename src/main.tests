@@ -66,6 +66,33 @@ test "a condition may hold to the end" with scenarios {
     """))
 }
 
+test "two conditions of one controller overlap only if one comes on while the other is on"
+    with scenarios {
+  start = "watch arm moving\nwatch arm released\narm: on released\n"
+  with_tool(() => {
+    expect_verdict(
+      run_command("-", input: start + "arm: off released\narm: on moving\narm: end"),
+      0,
+      """
+        ALL CLEAR: these can't all hold at once: arm moving, arm released.
+          arm released #1 (lines 3-4) ended before arm moving #1 (from line 5) began, on the same controller.
+        There is no other interval of arm released.
+        """,
+    )
+    expect_verdict(
+      run_command("-", input: start + "arm: on moving\narm: off released\narm: end"),
+      1,
+      """
+        POSSIBLE OVERLAP: no messages keep these apart.
+          arm moving #1 (from line 4)
+          arm released #1 (lines 3-5)
+        They all hold at once if each controller gets this far and pauses:
+          arm after line 4
+        """,
+    )
+  })
+}
+
 test "an undecided verdict says what's missing" with scenarios {
   input = safe.replace("right: send parked to plc\nright: end\n", "")
   with_tool(() => expect_verdict(run_command("-", input: input), 3, """

@@ -4,25 +4,53 @@
 import random
 
 // A `:receive` also says where its send is in the sender's list.
-pub type Step = on | off | send(to: Size, label: Size) | receive(from: Size, label: Size, at: Size)
+pub type Step =
+  | on(condition: Size)
+  | off(condition: Size)
+  | send(to: Size, label: Size)
+  | receive(from: Size, label: Size, at: Size)
 
-pub data Story { watched_count: Size, steps: List<List<Step>>, has_end: List<Bool> }
+// One of a controller's conditions.
+pub data Watch { controller: Size, number: Size }
 
-// Half of the stories pass a baton, whose holder alone should turn its condition on. Purely random
-// ones nearly always overlap at once, and would leave the long arguments untested.
-pub fn random_story(edit rng: random.Rng) -> Story {
+// They have no digits, so that a test can pick the numbers out of a report.
+const condition_names: List<Text> = ["busy", "hot", "wide open", "open"]
+
+pub fn Watch.text(self) -> Text { "c{@controller} {condition_names[@number]}" }
+
+pub data Story {
+  watched_count: Size,
+  watches: List<Watch>,
+  steps: List<List<Step>>,
+  has_end: List<Bool>,
+}
+
+// Half of the stories pass a baton, whose holder alone should turn a condition on. Purely random
+// ones nearly always overlap at once, and would leave the long arguments untested. Each watched
+// controller has one condition, and up to three `extras` are shared out among them.
+pub fn random_story(edit rng: random.Rng, extras: Size = 0) -> Story {
   count = rng.between(2, 4)
-  watched_count = rng.between(if rng.chance(0.1) { 1 } else { 2 }, count)
+  watched_count = rng.between(if extras > 0 or rng.chance(0.1) { 1 } else { 2 }, count)
+  var watches = List.filled_by(watched_count, controller => Watch { controller, number: 0 })
+  for _ in 0..extras {
+    controller = rng.below(watched_count)
+    watches.push(Watch { controller, number: watches.count(each => each.controller == controller) })
+  }
+
   var steps = List.filled(count, List<Step>()), in_flight = List<(Size, Step)>()
   var baton = 0, label = 0
   has_baton = rng.chance(0.5)
 
-  for _ in 0..rng.between(0, 32) {
+  for _ in 0..rng.between(0, 32 + 8 * extras) {
     actor = if has_baton and rng.chance(0.9) { baton } else { rng.below(count) }
     peer = (actor + rng.between(1, count - 1)) % count
-    is_on = holds(steps[actor])
+    own = watches.filter(each => each.controller == actor).map(each => each.number)
+    held = own.filter(number => holds(steps[actor], number))
+    is_on = not held.is_empty()
     if actor < watched_count and rng.chance(if has_baton and is_on { 0.9 } else { 0.5 }) {
-      steps[actor].push(if is_on { :off } else { :on })
+      choices = if own.size > 1 and is_on and rng.chance(0.6) { held } else { own }
+      number = if own.size > 1 { choices[rng.below(choices.size)] } else { 0 }
+      steps[actor].push(if held.has(number) { :off(number) } else { :on(number) })
     } else if not in_flight.is_empty() and rng.chance(0.7) {
       (to, receive) = in_flight.swap_remove(rng.below(in_flight.size))
       steps[to].push(receive)
@@ -39,7 +67,7 @@ pub fn random_story(edit rng: random.Rng) -> Story {
     }
   }
 
-  Story { watched_count, steps, has_end: List.filled(count, true) }
+  Story { watched_count, watches, steps, has_end: List.filled(count, true) }
 }
 
 // Gives every message the same label, so that the nth receive from a controller takes its nth send.
@@ -86,15 +114,15 @@ pub fn Story.with_stray_message(self, edit rng: random.Rng) -> Story {
 
 pub fn Story.text(self) -> Text {
   var text = ""
-  for number in 0..@steps.size {
-    text.add(if number < @watched_count { "watch c{number} busy\n" } else { "relay c{number}\n" })
-  }
+  for watch in @watches { text.add("watch {watch.text()}\n") }
+  for number in @watched_count..@steps.size { text.add("relay c{number}\n") }
 
   for number, steps in @steps {
     for step in steps {
       text.add(match step {
-        :on => "c{number}: on\n"
-        :off => "c{number}: off\n"
+        :on(condition) => "{@switch_line(Watch { controller: number, number: condition }, "on")}\n"
+        :off(condition) =>
+          "{@switch_line(Watch { controller: number, number: condition }, "off")}\n"
         :send(to, label) => "c{number}: send m{label} to c{to}\n"
         :receive(from, label, _) => "c{number}: receive m{label} from c{from}\n"
       })
@@ -106,8 +134,19 @@ pub fn Story.text(self) -> Text {
   text
 }
 
-fn holds(steps: [Step]) -> Bool {
-  steps.count(step => step is :on) > steps.count(step => step is :off)
+// Returns the line that turns a condition "on" or "off".
+pub fn Story.switch_line(self, watch: Watch, word: Str) -> Text {
+  line = "c{watch.controller}: {word}"
+  is_alone = @watches.count(each => each.controller == watch.controller) == 1
+  if is_alone { line } else { "{line} {condition_names[watch.number]}" }
+}
+
+pub fn Story.interval_count(self, watch: Watch) -> Size {
+  @steps[watch.controller].count(step => step == :on(watch.number))
+}
+
+fn holds(steps: [Step], number: Size) -> Bool {
+  steps.count(step => step == :on(number)) > steps.count(step => step == :off(number))
 }
 
 // A state says how many steps each controller has taken.
@@ -145,19 +184,21 @@ pub fn Story.overlaps(self, cuts: Map<Size, Size>) -> Set<List<Size>> {
   var overlaps = Set<List<Size>>()
   for state in @states() {
     var indexes = List<Size>()
-    for number in 0..@watched_count {
-      taken = @steps[number][..state[number]]
-      if cuts.get(number) is some(cut) and taken.size > cut { continue }
-      if holds(taken) { indexes.push(taken.count(step => step is :off)) }
+    for watch in @watches {
+      taken = @steps[watch.controller][..state[watch.controller]]
+      if cuts.get(watch.controller) is some(cut) and taken.size > cut { continue }
+      if holds(taken, watch.number) {
+        indexes.push(taken.count(step => step == :off(watch.number)))
+      }
     }
 
-    if indexes.size == @watched_count { _ = overlaps.add(indexes) }
+    if indexes.size == @watches.size { _ = overlaps.add(indexes) }
   }
 
   overlaps
 }
 
-// Returns the earliest interval that each controller has in any of these overlaps.
+// Returns the earliest interval that each condition has in any of these overlaps.
 pub fn earliest(overlaps: Set<List<Size>>) -> List<Size>? {
   var least = copy (try overlaps.keys().first())
   for overlap in overlaps {

@@ -8,7 +8,7 @@ const both = hazard_of([0, 1])
 fn first_pass() -> (Monitor, Monitor, Packet) {
   var first = Monitor.new(0, both, 2), clock = VectorClock.new()
   clock.tick(0)
-  [packet] = first.on_record(both, :began(clock)) else panic("the token should move on")
+  [packet] = first.on_record(both, :began(0, clock)) else panic("the token should move on")
   (first, Monitor.new(1, both, 2), packet)
 }
 
@@ -30,7 +30,7 @@ test "a monitor keeps the token until its history can answer" {
   var (_, second, packet) = first_pass()
   expect second.on_packet(both, packet) == [acknowledgment(1)]
   expect second.on_record(both, :message).is_empty() and second.custody is :holding(_)
-  expect second.on_record(both, :began(VectorClock.new())).is_empty()
+  expect second.on_record(both, :began(0, VectorClock.new())).is_empty()
   expect second.custody == :decided(:overlap([0, 0]))
 }
 
@@ -56,9 +56,9 @@ test "a monitor remembers why it discarded an interval" {
   var (first, second, packet) = first_pass()
   var clock = VectorClock.new()
   for controller in [0, 0, 0, 1, 1] { clock.tick(controller) }
-  _ = first.on_record(both, :ended)
+  _ = first.on_record(both, :ended(0))
   _ = second.on_record(both, :message)
-  _ = second.on_record(both, :began(clock))
+  _ = second.on_record(both, :began(0, clock))
   _ = first.on_packet(both, second.on_packet(both, packet)[1])
 
   interval = IntervalId { seat: 0, index: 0 }

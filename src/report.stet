@@ -1,5 +1,5 @@
 // Puts a finished simulation into words, which point to lines of the cell's file.
-import ./cell { Cell, Message }
+import ./cell { Cell, Condition, Message }
 import ./evidence
 import ./simulation { Simulation, Transmission }
 import ./token { Discard, IntervalId }
@@ -62,7 +62,13 @@ fn Report.all_clear(self, exhausted: Size) -> Text {
   var out = "ALL CLEAR: these can't all hold at once: {conditions.join(", ")}.\n"
   for discard in evidence.argument(@cell, @simulation, exhausted) {
     Discard { interval, successor, .. } = discard
-    out.add("  {@describe(interval)} ended before {@describe(successor)} began:\n")
+    out.add("  {@describe(interval)} ended before {@describe(successor)} began")
+    if @controller(interval.seat) == @controller(successor.seat) {
+      out.add(", on the same controller.\n")
+      continue
+    }
+
+    out.add(":\n")
     for receipt in evidence.messages(@cell, @simulation, discard) {
       message = receipt.message
       out.add("    {@name(message.from)} -> {@name(message.to)}: {message.label}")
@@ -132,9 +138,8 @@ fn Report.controller(self, seat: Size) -> Size { @simulation.hazard.conditions[s
 fn Report.name(self, controller: Size) -> Str { @cell.scripts[controller].name }
 
 fn Report.condition(self, seat: Size) -> Text {
-  controller = @controller(seat)
-  condition = @cell.scripts[controller].condition else panic("a relay has no condition")
-  "{@name(controller)} {condition}"
+  Condition { controller, number } = @simulation.hazard.conditions[seat]
+  "{@name(controller)} {@cell.scripts[controller].conditions[number]}"
 }
 
 fn Report.line(self, controller: Size, event: Size) -> Int {

@@ -18,22 +18,35 @@ fn report_on(story: Story, seed: Int) -> List<Text> {
   text(cell, finished).cut_text("Token: ").0.lines().map(line => copy line)
 }
 
-// Checks that a controller's nth `on` or `off` is on this line.
-fn expect_switch(file: [Str], line: Int, controller: Int, word: Str, nth: Int) {
-  expect file[line - 1] == "c{controller}: {word}"
+// Checks that a condition's nth `on` or `off` is on this line.
+fn expect_switch(story: Story, file: [Str], line: Int, seat: Size, word: Str, nth: Int) {
+  expect file[line - 1] == story.switch_line(story.watches[seat], word)
   expect file[..line].count(earlier => earlier == file[line - 1]) == nth
 }
 
+// Returns the position of the condition whose interval this text begins by naming.
+fn seat_in(story: Story, text: Str) -> Size {
+  story.watches.find_where(watch => text.trim().starts_with("{watch.text()} #"))
+    else panic("not an interval: {text}")
+}
+
 // The claim that one interval ended before another began. Intervals are numbered from 1.
-data Reason { controller: Int, nth: Int, later_controller: Int, later_nth: Int }
+data Reason { seat: Size, nth: Int, later_seat: Size, later_nth: Int }
 
 // Checks a reason's first line, and that the messages below it lead from the end to the beginning.
-fn check_reason(file: [Str], lines: [Text]) -> Reason {
+fn check_reason(story: Story, file: [Str], lines: [Text]) -> Reason {
   [controller, nth, on, off, later_controller, later_nth, later_on, ..] =
     numbers_in(lines[0]) else panic("not a reason: {lines[0]}")
-  expect_switch(file, on, controller, "on", nth)
-  expect_switch(file, off, controller, "off", nth)
-  expect_switch(file, later_on, later_controller, "on", later_nth)
+  (earlier, some(later)) = lines[0].cut_text("ended before") else panic("not a reason: {lines[0]}")
+  seat = seat_in(story, earlier)
+  later_seat = seat_in(story, later)
+  expect_switch(story, file, on, seat, "on", nth)
+  expect_switch(story, file, off, seat, "off", nth)
+  expect_switch(story, file, later_on, later_seat, "on", later_nth)
+
+  is_local = controller == later_controller
+  expect later.ends_with(if is_local { ") began, on the same controller." } else { ") began:" })
+  expect lines[1].contains(" -> ") != is_local
 
   var hearer = controller, heard_at = off
   for line in lines[1..] {
@@ -47,14 +60,14 @@ fn check_reason(file: [Str], lines: [Text]) -> Reason {
   }
 
   expect hearer == later_controller and heard_at < later_on
-  Reason { controller, nth, later_controller, later_nth }
+  Reason { seat, nth, later_seat, later_nth }
 }
 
-// Returns every way to choose one interval from each watched controller.
+// Returns every way to choose one interval of each condition.
 fn combinations(story: Story) -> List<List<Int>> {
   var all: List<List<Int>> = [[]]
-  for steps in story.steps[..story.watched_count] {
-    count = steps.count(step => step is :on)
+  for watch in story.watches {
+    count = story.interval_count(watch)
     all = all.flat_map(start => List.filled_by(count, index => start + [index + 1]))
   }
 
@@ -63,21 +76,23 @@ fn combinations(story: Story) -> List<List<Int>> {
 
 test "an all clear's messages are in the file, and rule out every combination" {
   var rng = random.new(3), long_arguments = 0
+  extras = each(0, 1, 2)
   for seed in 0..2000 {
-    story = random_story(edit rng)
+    story = random_story(edit rng, extras)
     lines = report_on(story, seed)
     if not lines[0].starts_with("ALL CLEAR") { continue }
 
     source = story.text()
     var reasons = List<Reason>()
     for at, line in lines {
-      if line.contains("ended before") { reasons.push(check_reason(source.lines(), lines[at..])) }
+      if line.contains("ended before") {
+        reasons.push(check_reason(story, source.lines(), lines[at..]))
+      }
     }
 
     for chosen in combinations(story) {
       expect reasons.any(reason => {
-        chosen[reason.controller] == reason.nth
-          and chosen[reason.later_controller] >= reason.later_nth
+        chosen[reason.seat] == reason.nth and chosen[reason.later_seat] >= reason.later_nth
       })
     }
 
@@ -89,8 +104,9 @@ test "an all clear's messages are in the file, and rule out every combination" {
 
 test "an overlap's pauses can be reached, and are inside the intervals that it names" {
   var rng = random.new(4), overlaps = 0
+  extras = each(0, 1, 2)
   for seed in 0..2000 {
-    var story = random_story(edit rng)
+    var story = random_story(edit rng, extras)
     if seed >= 1000 { story = story.with_stray_message(edit rng) }
     lines = report_on(story, seed)
     if not lines[0].starts_with("POSSIBLE OVERLAP") { continue }
@@ -99,15 +115,17 @@ test "an overlap's pauses can be reached, and are inside the intervals that it n
     source = story.text()
     file = source.lines()
     var state = List<Size>()
-    for controller, line in lines[story.watched_count + 2..] {
+    for controller, line in lines[story.watches.size + 2..] {
       pause = numbers_in(line).get(1) else 0
       done = file[..pause].filter(event => event.starts_with("c{controller}: "))
       state.push(done.size)
-      if controller >= story.watched_count { continue }
-
-      [_, nth, on, ..] = numbers_in(lines[controller + 1]) else panic("not an interval")
-      expect_switch(file, on, controller, "on", nth)
-      expect on <= pause and not file[on..pause].has("c{controller}: off")
+      for seat, watch in story.watches {
+        if watch.controller != controller { continue }
+        expect seat_in(story, lines[seat + 1]) == seat
+        [_, nth, on, ..] = numbers_in(lines[seat + 1]) else panic("not an interval")
+        expect_switch(story, file, on, seat, "on", nth)
+        expect on <= pause and not file[on..pause].has(story.switch_line(watch, "off"))
+      }
     }
 
     expect story.states().has(state)

@@ -14,8 +14,9 @@ fn outcome_of(story: Story, faults: Faults, cuts: Cuts) -> Outcome {
 
 test "complete histories give the earliest overlap or an all clear, whatever the network does" {
   var rng = random.new(1), late_overlaps = 0, hard_all_clears = 0
+  extras = each(0, 1, 2)
   for _ in 0..1500 {
-    story = random_story(edit rng)
+    story = random_story(edit rng, extras)
     overlaps = story.overlaps(Map())
     outcome = outcome_of(story, random_faults(edit rng), Map())
     if earliest(overlaps) is some(indexes) {
@@ -23,7 +24,7 @@ test "complete histories give the earliest overlap or an all clear, whatever the
       if indexes.sum() >= 2 { late_overlaps += 1 }
     } else {
       expect outcome is :decided(:all_clear(_))
-      if story.steps[..story.watched_count].all(steps => steps.has(:on)) { hard_all_clears += 1 }
+      if story.watches.all(watch => story.interval_count(watch) > 0) { hard_all_clears += 1 }
     }
   }
 
@@ -46,8 +47,9 @@ test "messages that share a label are told apart, even when they overtake each o
 
 test "with history missing, it finds what the records show, and is otherwise undecided" {
   var rng = random.new(2), hidden_overlaps = 0, hidden_all_clears = 0
-  for _ in 0..1500 {
-    var story = random_story(edit rng), cuts = Cuts()
+  extras = each(0, 1, 2)
+  for _ in 0..1500 * (1 + 2 * extras) {  // Overlaps are rarer among more conditions.
+    var story = random_story(edit rng, extras), cuts = Cuts()
     for _ in 0..rng.between(1, 2) {
       number = rng.below(story.steps.size)
       match rng.below(3) {
@@ -77,8 +79,9 @@ test "with history missing, it finds what the records show, and is otherwise und
 // The claims count a state beyond a deadlock as possible, so they would allow an overlap there.
 test "a deadlock is undecided, unless an overlap can be reached before it" {
   var rng = random.new(6), overlaps = 0, undecided = 0
+  extras = each(0, 1)
   for _ in 0..3000 {
-    story = random_story(edit rng).with_stray_message(edit rng)
+    story = random_story(edit rng, extras).with_stray_message(edit rng)
     if not story.stalls() { continue }
 
     outcome = outcome_of(story, random_faults(edit rng), Map())

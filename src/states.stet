@@ -52,11 +52,15 @@ pub spec fn Cell.is_clock_at(self, clock: VectorClock, controller: Size, event: 
 // How many of a condition's intervals have begun, or ended, in its controller's first `count`
 // events.
 pub spec fn Cell.begun_by(self, condition: Condition, count: Int) -> Int {
-  @events_at(condition.controller).first_items(max(count, 0)).count(event => event.action is :on)
+  @events_at(condition.controller)
+    .first_items(max(count, 0))
+    .count(event => event.action == :on(condition.number))
 }
 
 pub spec fn Cell.ended_by(self, condition: Condition, count: Int) -> Int {
-  @events_at(condition.controller).first_items(max(count, 0)).count(event => event.action is :off)
+  @events_at(condition.controller)
+    .first_items(max(count, 0))
+    .count(event => event.action == :off(condition.number))
 }
 
 pub spec fn Cell.interval_count(self, condition: Condition) -> Int {

@@ -8,7 +8,7 @@
 part proofs/token
 
 import ./cell { Cell, Condition, Hazard, State }
-import ./history { History }
+import ./history { History, Interval, are_intervals_of }
 
 // An interval, by its condition's position in the hazard, and its own among that condition's.
 pub data IntervalId { seat: Size, index: Size }
@@ -138,7 +138,9 @@ pub fn Token.visit(
 
   @is_complete[controller] = history.is_complete
   var discards = List<Discard>()
-  if @unsettled_seat(hazard, controller) is some(seat) {
+
+  // One of this controller's candidates can unseat another, so a seat may come up many times.
+  while @unsettled_seat(hazard, controller) is some(seat) {
     first = @seats[seat].candidate
     @advance(hazard, seat, history)
     for index in first..@seats[seat].candidate {
@@ -146,6 +148,8 @@ pub fn Token.visit(
         @seats[seat].heard_by else panic("an interval was discarded that nobody had heard of")
       discards.push(Discard { interval: IntervalId { seat, index }, successor, hop })
     }
+
+    if not @seats[seat].stands() { break }
   }
 
   discards
@@ -164,9 +168,10 @@ fn Token.unsettled_seat(self, hazard: Hazard, controller: Size) -> Size? {
 // history doesn't go far enough.
 fn Token.advance(edit self, hazard: Hazard, seat: Size, history: History) {
   heard = @seats[seat].heard
-  candidate = first_not_ended(history, @seats[seat].candidate, heard)
+  intervals = history.intervals(hazard.conditions[seat].number)
+  candidate = first_not_ended(intervals, @seats[seat].candidate, heard)
   @seats[seat].candidate = candidate
-  interval = history.intervals.get(candidate) else {
+  interval = intervals.get(candidate) else {
     if history.is_complete { @exhausted = seat }
     return
   }
@@ -201,28 +206,26 @@ fn Token.advance(edit self, hazard: Hazard, seat: Size, history: History) {
 }
 
 // Returns the first position from `start` on whose interval isn't known to have ended by `event`.
-fn first_not_ended(history: History, start: Size, event: Size) -> Size {
+fn first_not_ended(intervals: [Interval], start: Size, event: Size) -> Size {
   claim start <= result
   claim every index in start..result {
-    index < history.intervals.size and history.intervals[index].ended is some(end) and end <= event
+    index < intervals.size and intervals[index].ended is some(end) and end <= event
   }
 
-  claim if history.intervals.get(result) is some(interval) and interval.ended is some(end) {
-    end > event
-  }
+  claim if intervals.get(result) is some(interval) and interval.ended is some(end) { end > event }
 
   claim every cell: Cell {
     every condition: Condition {
-      if history.is_record_of(cell, condition.controller) and result > start {
-        result <= cell.ended_by(condition, event)
+      every count: Size {
+        if are_intervals_of(intervals, cell, condition, count) and result > start {
+          result <= cell.ended_by(condition, event)
+        }
       }
     }
   }
 
   var index = start
-  while history.intervals.get(index) is some(interval)
-      and interval.ended is some(end)
-      and end <= event {
+  while intervals.get(index) is some(interval) and interval.ended is some(end) and end <= event {
     index += 1
   }
 

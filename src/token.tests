@@ -11,7 +11,7 @@ fn began(counts: [Size]) -> Record {
     for _ in 0..count { clock.tick(controller) }
   }
 
-  :began(clock)
+  :began(0, clock)
 }
 
 fn history_of(records: [Record]) -> History {
@@ -32,13 +32,13 @@ fn carry(hazard: Hazard, histories: [History]) -> Next {
 }
 
 test "intervals that no message orders could have overlapped" {
-  first = history_of([began([1, 0]), :ended, :complete])
-  second = history_of([began([0, 1]), :ended, :complete])
+  first = history_of([began([1, 0]), :ended(0), :complete])
+  second = history_of([began([0, 1]), :ended(0), :complete])
   expect carry(both, [first, second]) == :announce(:overlap([0, 0]))
 }
 
 test "hearing of an interval's end rules it out, and hearing of the event before doesn't" {
-  first = history_of([began([1, 0]), :message, :ended, :message, :complete])
+  first = history_of([began([1, 0]), :message, :ended(0), :message, :complete])
   expect carry(both, [first, history_of([:message, began([2, 2]), :complete])])
     == :announce(:overlap([0, 0]))
   expect carry(both, [first, history_of([:message, began([each(3, 4), 2]), :complete])])
@@ -46,13 +46,13 @@ test "hearing of an interval's end rules it out, and hearing of the event before
 }
 
 test "a new candidate can unseat the one that unseated its predecessor" {
-  first = history_of([began([1, 0]), :ended, :message, :message, began([5, 4]), :complete])
-  second = history_of([:message, began([3, 2]), :ended, :message, began([3, 5]), :complete])
+  first = history_of([began([1, 0]), :ended(0), :message, :message, began([5, 4]), :complete])
+  second = history_of([:message, began([3, 2]), :ended(0), :message, began([3, 5]), :complete])
   expect carry(both, [first, second]) == :announce(:overlap([1, 1]))
 }
 
 test "the token waits where a later interval may be missing" {
-  first = history_of([began([1, 0]), :ended, :message])
+  first = history_of([began([1, 0]), :ended(0), :message])
   second = history_of([:message, began([3, 2]), :complete])
   expect carry(both, [first, second]) == :visit(0)
 }
