@@ -10,6 +10,7 @@ import ./simulation { Cuts, Outcome }
 // Exits with 0 for an all clear, 1 for a possible overlap, 2 for an error and 3 if it's undecided.
 data Options {
   file: cli.FileOrDash,      // the cell's controllers and their events, or - for standard input
+  brief: Bool,               // print only the summary, with a line for each hazard
   seed: Int = 1,             // chooses the delays, and which packets are lost
   loss: Percent = 20,        // how many of the monitors' packets are lost
   duplicates: Percent = 10,  // how many of the rest arrive twice
@@ -90,7 +91,12 @@ fn run(options: Options) -> u8 {
     },
   )
 
-  io.write_stdout(report.text(cell, finished))
+  if options.brief {
+    io.write_stdout(report.summary_line(cell, finished) + report.summary_end(cell, finished))
+  } else {
+    io.write_stdout(report.text(cell, finished))
+  }
+
   exit_code(finished.outcome())
 }
 

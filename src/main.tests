@@ -14,6 +14,10 @@ fn expect_verdict(ran: CommandResult, code: Int, verdict: Str) {
   expect ran.exit_code == code and ran.stderr == ""
 }
 
+fn printed(exit_code: Int, lines: Str) -> CommandResult {
+  CommandResult { exit_code, stdout: "{lines}\n" }
+}
+
 fn refusal(message: Str) -> CommandResult {
   CommandResult { exit_code: 2, stderr: "overlap: {message}\n" }
 }
@@ -226,5 +230,56 @@ test "a file with any byte changed gets a verdict or an error" (position: u16, b
     scenarios.write_file("damaged", damaged)
     ran = run_command("damaged")
     expect ran.exit_code <= 3 and ran.stdout.is_empty() == (ran.exit_code == 2)
+  })
+}
+
+test "a brief report is one line, about the hazard `all`" with scenarios {
+  with_tool(() => {
+    expect run_command("safe --brief") == printed(0, "all: ALL CLEAR")
+    expect run_command("safe --brief --unplug right") == printed(3, "all: UNDECIDED")
+  })
+}
+
+const hot_arm = """
+  watch arm moving
+  watch door open
+  watch arm hot
+  arm: on hot
+  arm: on moving
+  arm: off moving
+  arm: end
+  door: on
+  door: off
+  door: end
+  """
+
+const hot_arm_summary = "all: POSSIBLE OVERLAP: arm moving #1 (lines 5-6), door open #1 (lines 8-9), arm hot #1 (from line 4)"
+
+test "a brief overlap gives its intervals in the order declared" with scenarios {
+  with_tool(() => expect run_command("- --brief", input: hot_arm) == printed(1, hot_arm_summary))
+}
+
+test "a brief report says what's missing, whatever the verdict" with scenarios {
+  with_tool(() => {
+    expect run_command("- --brief", input: hot_arm.replace("arm: end", "")) == printed(1, """
+      {hot_arm_summary}
+      Missing history:
+        arm's history has no end
+      """)
+
+    // The cut counts the event that turned the other condition on.
+    expect run_command("- --brief --cut arm=1 --cut door=2", input: hot_arm) == printed(3, """
+      all: UNDECIDED
+      Missing history:
+        arm's history was cut after 1 event
+        door's history was cut after 2 events
+      """)
+  })
+}
+
+test "a bare `off` among several conditions is refused" with scenarios {
+  with_tool(() => {
+    expect run_command("-", input: hot_arm.replace("off moving", "off"))
+      == refusal("line 6: this controller has several conditions, so say which one")
   })
 }

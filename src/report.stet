@@ -22,6 +22,26 @@ pub fn text(cell: Cell, simulation: Simulation) -> Text {
   verdict + report.traffic()
 }
 
+// Returns the hazard's line of the summary.
+pub fn summary_line(cell: Cell, simulation: Simulation) -> Text {
+  proved require simulation.has_one_token()
+
+  report = Report { cell, simulation }
+  verdict: Text = match simulation.outcome() {
+    :decided(:overlap(indexes)) => "POSSIBLE OVERLAP: {report.describe_each(indexes).join(", ")}"
+    :decided(:all_clear(_)) => "ALL CLEAR"
+    :waiting(_) | :undelivered(_, _) => "UNDECIDED"
+  }
+
+  "{simulation.hazard.name}: {verdict}\n"
+}
+
+// Returns the end of the summary, which is the same whichever hazard was checked.
+pub fn summary_end(cell: Cell, simulation: Simulation) -> Text {
+  lines = Report { cell, simulation }.missing_histories()
+  if lines.is_empty() { "" } else { "Missing history:\n{lines}" }
+}
+
 pub fn trace_line(cell: Cell, sent: Transmission) -> Text {
   packet = sent.packet
   content = match packet.body {
@@ -41,7 +61,7 @@ fn Report.overlap(self, indexes: [Size]) -> Text {
   proved require @simulation.agrees_with(@cell) and @cell.is_overlap(@simulation.hazard, indexes)
 
   var out = "POSSIBLE OVERLAP: no messages keep these apart.\n"
-  for seat, index in indexes { out.add("  {@describe(IntervalId { seat, index })}\n") }
+  for interval in @describe_each(indexes) { out.add("  {interval}\n") }
 
   state = evidence.pauses(@cell, @simulation, indexes)
   out.add("They all hold at once if each controller gets this far and pauses:\n")
@@ -82,8 +102,10 @@ fn Report.all_clear(self, exhausted: Size) -> Text {
     + "There is no {if has_intervals { "other " } else { "" }}interval of {@condition(exhausted)}.\n"
 }
 
-fn Report.undecided(self, reason: Str) -> Text {
-  var out = "UNDECIDED: {reason}.\n"
+fn Report.undecided(self, reason: Str) -> Text { "UNDECIDED: {reason}.\n{@missing_histories()}" }
+
+fn Report.missing_histories(self) -> Text {
+  var out = ""
   for controller, script in @cell.scripts {
     history = @simulation.monitors[controller].history
     if history.is_complete { continue }
@@ -118,6 +140,10 @@ fn Report.traffic(self) -> Text {
   resends = @simulation.resend_count.with_noun("resend", "resends")
   losses = @simulation.loss_count.with_noun("packet", "packets")
   "Token: {passes.with_noun("pass", "passes")}, {resends}, {losses} lost.\n"
+}
+
+fn Report.describe_each(self, indexes: [Size]) -> List<Text> {
+  List.filled_by(indexes.size, seat => @describe(IntervalId { seat, index: indexes[seat] }))
 }
 
 fn Report.describe(self, id: IntervalId) -> Text {
