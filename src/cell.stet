@@ -1,7 +1,9 @@
-// Reads the description of a robot cell: its controllers, and the events that each goes through.
+// Reads the description of a robot cell: its controllers, its hazards, and the events that each
+// controller goes through.
 //
 //     watch clamp open
 //     relay plc
+//     hazard spill: clamp open
 //     clamp: on
 //     clamp: off
 //     clamp: send closed to plc
@@ -55,13 +57,18 @@ pub spec fn Hazard.fits(self, cell: Cell) -> Bool {
 
 // All that a file says. The hazards are kept out of the cell, so that checking one can't read
 // another.
-pub type Description { pub readonly cell: Cell, pub readonly hazards: List<Hazard> }
+pub type Description {
+  pub readonly cell: Cell,
+  pub readonly hazards: List<Hazard>,
+  pub readonly has_hazard_lines: Bool,
+}
   claim @hazards.size >= 1 and every hazard in @hazards { hazard.fits(@cell) }
 
 pub table Mistake     | message: Str {
   not_text            | "this isn't UTF-8 text, or has a control character"
   odd_line_break      | "this has a line break that isn't LF or CR LF"
-  bad_line            | "expected `watch NAME CONDITION`, `relay NAME` or `NAME: EVENT`"
+  bad_line            | "expected `watch NAME CONDITION`, `relay NAME`, `hazard NAME: ...` or `NAME: EVENT`"
+  bad_hazard          | "expected `hazard NAME: CONTROLLER CONDITION`, with commas between conditions"
   bad_event           | "expected on, off, end, `send LABEL to NAME` or `receive LABEL from NAME`"
   bad_name            | "a name can't contain `:` or `=`"
   declared_twice      | "this controller is already declared"
@@ -71,6 +78,10 @@ pub table Mistake     | message: Str {
   watched_relay       | "a controller can't be both watched and a relay"
   unknown_condition   | "this names a condition that isn't declared"
   unnamed_condition   | "this controller has several conditions, so say which one"
+  hazard_twice        | "this hazard is already declared"
+  hazard_late         | "hazards have to be declared before the first event"
+  empty_hazard        | "a hazard needs at least one condition"
+  listed_twice        | "this hazard lists a condition twice"
   unknown_controller  | "this names a controller that isn't declared"
   nothing_watched     | "expected at least one `watch NAME CONDITION` by here"
   relay_has_condition | "a relay has no condition to turn on or off"
@@ -89,6 +100,7 @@ pub type Parser {
   numbers: Map<Text, Size> = Map(),
   watched_count: Size = 0,
   conditions: Map<(Size, Text), Condition> = Map(),  // By controller and name, in the file's order.
+  hazards: Map<Text, Hazard> = Map(),
   has_events: Bool = false,
   conditions_on: Set<Condition> = Set(),
   sends: Map<Route, Size> = Map(),
@@ -96,6 +108,10 @@ pub type Parser {
 }
   claim @watched_count <= @scripts.size
   claim every _, condition in @conditions { condition.controller < @scripts.size }
+  claim every _, hazard in @hazards {
+    hazard.conditions.size >= 1
+      and every condition in hazard.conditions { condition.controller < @scripts.size }
+  }
   claim @has_events or every script in @scripts { script.events.is_empty() }
   claim every number, script in @scripts { script.has_sound_messages(number) }
   claim every script in @scripts {
@@ -127,8 +143,13 @@ pub fn Parser.finish(take self) -> Description {
     fail InvalidLine { line: max(@line, 1), mistake: :nothing_watched }
   }
 
-  conditions = @conditions.values()
-  Description { cell: Cell { scripts: @scripts }, hazards: [Hazard { name: "all", conditions }] }
+  has_hazard_lines = not @hazards.is_empty()
+  var hazards = @hazards.values()
+  if not has_hazard_lines {
+    hazards.push(Hazard { name: "all", conditions: @conditions.values() })
+  }
+
+  Description { cell: Cell { scripts: @scripts }, hazards, has_hazard_lines }
 }
 
 // An editor may begin a new line at any of these, so a comment would hide what looks like an event.
@@ -147,6 +168,7 @@ fn Parser.read(edit self, bytes: [u8]) {
     [] => {}
     ["watch", name, _, ..] => @watch(name, words[2..].join(" "))
     ["relay", name] => @declare(name, is_watched: false)
+    ["hazard", heading, ..] => @add_hazard(heading, words[2..].join(" "))
     [first, ..] => {
       name = first.strip_suffix(":") else fail Mistake.bad_line
       @add_event(name, words[1..])
@@ -173,7 +195,7 @@ fn Parser.is_watched(self, name: Str) -> Bool {
 fn Parser.declare(edit self, name: Str, is_watched: Bool) {
   // Otherwise a file that was cut short could lose a whole controller, and still look complete.
   if @has_events { fail Mistake.declared_late }
-  if name.has(':') or name.has('=') { fail Mistake.bad_name }
+  check_name(name)
   if @numbers.has(name) {
     fail if is_watched == @is_watched(name) {
       Mistake.declared_twice
@@ -186,6 +208,33 @@ fn Parser.declare(edit self, name: Str, is_watched: Bool) {
   @scripts.insert(position, Script { name })
   if is_watched { @watched_count += 1 }
   for number in position..@scripts.size { @numbers[@scripts[number].name] = number }
+}
+
+fn check_name(name: Str) {
+  if name.has(':') or name.has('=') { fail Mistake.bad_name }
+}
+
+fn Parser.add_hazard(edit self, heading: Str, list: Str) {
+  if @has_events { fail Mistake.hazard_late }
+  name = heading.strip_suffix(":") else fail Mistake.bad_hazard
+  if name.is_empty() { fail Mistake.bad_hazard }
+  check_name(name)
+  if @hazards.has(name) { fail Mistake.hazard_twice }
+  if list.is_empty() { fail Mistake.empty_hazard }
+
+  @hazards[name] = Hazard { name, conditions: @listed_conditions(list) }
+}
+
+fn Parser.listed_conditions(self, list: Str) -> List<Condition> {
+  var conditions = List<Condition>()
+  for item in list.split(',') {
+    words = item.words().list()
+    [controller, _, ..] = words else fail Mistake.bad_hazard
+    conditions.push(@condition_of(@number_of(controller), words[1..]))
+  }
+
+  if Set.of(conditions).size < conditions.size { fail Mistake.listed_twice }
+  conditions
 }
 
 fn Parser.add_event(edit self, name: Str, words: [Str]) {

@@ -172,3 +172,35 @@ expect mistake_in("watch a x\na: on\na: on") == (3, :already_on)
 expect mistake_in("watch a x\na: on\na: off\na: off") == (4, :already_off)
 expect mistake_in("watch a x\na: send go to a") == (2, :message_to_self)
 expect mistake_in("watch a x\na: end\na: on") == (3, :after_end)
+
+const watches = "watch a x\nwatch a y z\nrelay b\n"
+
+expect mistake_in(watches + "hazard h a x") == (4, :bad_hazard)
+expect mistake_in(watches + "hazard : a x") == (4, :bad_hazard)
+expect mistake_in(watches + "hazard h: a") == (4, :bad_hazard)
+expect mistake_in(watches + "hazard h: a x,") == (4, :bad_hazard)
+expect mistake_in(watches + "hazard h: a x, , a y z") == (4, :bad_hazard)
+expect mistake_in(watches + "hazard h=1: a x") == (4, :bad_name)
+expect mistake_in(watches + "hazard h:: a x") == (4, :bad_name)
+expect mistake_in(watches + "hazard h: # a x") == (4, :empty_hazard)
+expect mistake_in(watches + "hazard h: a x\nhazard h: a y z") == (5, :hazard_twice)
+expect mistake_in(watches + "b: end\nhazard h: a x") == (5, :hazard_late)
+expect mistake_in(watches + "hazard h: a y z, a x, a y  z") == (4, :listed_twice)
+expect mistake_in(watches + "hazard h: a y") == (4, :unknown_condition)
+expect mistake_in(watches + "hazard h: a x a y z") == (4, :unknown_condition)
+expect mistake_in(watches + "hazard h: b x") == (4, :unknown_condition)
+expect mistake_in(watches + "hazard h: a w\nwatch a w") == (4, :unknown_condition)
+expect mistake_in(watches + "hazard h: c x") == (4, :unknown_controller)
+
+test "a hazard keeps its conditions in its own order, whatever is declared after it" {
+  description = parse(watches + "hazard b: a y  z,a x\nwatch c x\nhazard all: c x , a x # a y z")
+  expect description.hazards.map(hazard => hazard.name) == ["b", "all"]
+  expect description.hazards.map(
+    hazard => hazard.conditions.map(each => (each.controller, each.number))
+  ) == [[(0, 1), (0, 0)], [(1, 0), (0, 0)]]
+}
+
+test "a file without hazard lines may still use a comma, or the word hazard, in a name" {
+  description = parse("watch hazard lit, blinking\nhazard: on\nhazard: off lit, blinking")
+  expect description.cell.scripts[0].events.size == 2 and not description.has_hazard_lines
+}

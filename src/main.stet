@@ -1,13 +1,13 @@
 import cli
 import io
 import system
-import ./cell { Cell, Description, InvalidLine, Parser }
+import ./cell { Cell, Description, Hazard, InvalidLine, Parser }
 import ./network { Faults, Percent }
 import ./report
 import ./simulation { Cuts, Outcome }
 
-// Says whether the conditions that a robot cell's controllers watch could all have held at once.
-// Exits with 0 for an all clear, 1 for a possible overlap, 2 for an error and 3 if it's undecided.
+// Says, for each of a robot cell's hazards, whether its conditions could all have held at once.
+// Exits with 1 if any could, else 3 if any is undecided, else 0, or with 2 for an error.
 data Options {
   file: cli.FileOrDash,      // the cell's controllers and their events, or - for standard input
   brief: Bool,               // print only the summary, with a line for each hazard
@@ -31,11 +31,9 @@ data UnknownController { name: Text }
 
 const error_code: u8 = 2
 
-table exit_code(outcome: Outcome) -> u8 {
-  :decided(:all_clear(_)) => 0
-  :decided(:overlap(_))   => 1
-  :waiting(_)             => 3
-  :undelivered(_, _)      => 3
+fn exit_code(findings: [Finding]) -> u8 {
+  if findings.any(finding => finding.outcome is :decided(:overlap(_))) { return 1 }
+  if findings.all(finding => finding.outcome is :decided(:all_clear(_))) { 0 } else { 3 }
 }
 
 fn read_description(file: cli.FileOrDash) -> Description {
@@ -63,41 +61,74 @@ fn Options.cuts(self, cell: Cell) -> Cuts {
   cuts
 }
 
+// What's kept of one hazard's run.
+data Finding {
+  name: Text,
+  outcome: Outcome,
+  summary_line: Text,
+  summary_end: Text,
+  full_report: Text?,
+}
+
+fn Options.check(self, description: Description, hazard: Hazard) -> Finding {
+  proved require hazard.fits(description.cell)
+
+  claim if succeeds and result.outcome is :decided(verdict) {
+    verdict.is_right(description.cell, hazard)
+  }
+
+  cell = description.cell
+  prefix: Text = if description.has_hazard_lines { "{hazard.name}: " } else { "" }
+  finished = simulation.run_observed(cell, hazard, @faults(cell), @cuts(cell), sent => {
+    if @trace { Console.print(prefix + report.trace_line(cell, sent)) }
+  })
+
+  Finding {
+    name: hazard.name,
+    outcome: finished.outcome(),
+    summary_line: report.summary_line(cell, finished),
+    summary_end: report.summary_end(cell, finished),
+    full_report: if @brief { none } else { report.text(cell, finished) },
+  }
+}
+
+fn Options.print(self, findings: [Finding], has_hazard_lines: Bool) {
+  if @brief or has_hazard_lines {
+    io.write_stdout(
+      findings.map(finding => finding.summary_line).join("") + findings[0].summary_end
+    )
+  }
+
+  for finding in findings {
+    full_report = finding.full_report else continue
+    if has_hazard_lines { io.write_stdout("\nHazard {finding.name}:\n") }
+    io.write_stdout(full_report)
+  }
+}
+
 fn run(options: Options) -> u8 {
   // A script that reads only the exit code is told the truth about the cell that was read.
   claim if succeeds and result == 0 {
     any read_description(_) returned description {
-      description.cell.is_safe(description.hazards[0])
+      every hazard in description.hazards { description.cell.is_safe(hazard) }
         and every script in description.cell.scripts { script.has_end }
     }
   }
 
   claim if succeeds and result == 1 {
     any read_description(_) returned description {
-      any indexes: List<Size> { description.cell.is_overlap(description.hazards[0], indexes) }
+      any hazard in description.hazards {
+        any indexes: List<Size> { description.cell.is_overlap(hazard, indexes) }
+      }
     }
   }
 
   description = read_description(options.file)
-  cell = description.cell
-  hazard = description.hazards[0]
-  finished = simulation.run_observed(
-    cell,
-    hazard,
-    options.faults(cell),
-    options.cuts(cell),
-    sent => {
-      if options.trace { Console.print(report.trace_line(cell, sent)) }
-    },
-  )
+  var findings = List<Finding>()
+  for hazard in description.hazards { findings.push(options.check(description, hazard)) }
 
-  if options.brief {
-    io.write_stdout(report.summary_line(cell, finished) + report.summary_end(cell, finished))
-  } else {
-    io.write_stdout(report.text(cell, finished))
-  }
-
-  exit_code(finished.outcome())
+  options.print(findings, description.has_hazard_lines)
+  exit_code(findings)
 }
 
 fn main() -> u8 {

@@ -3,9 +3,15 @@ import server/scenarios { CommandResult, run_command }
 
 const safe: Str = embed "../examples/safe.cell"
 const hasty: Str = embed "../examples/hasty.cell"
+const turns: Str = embed "../examples/turns.cell"
 
 fn with_tool(scene: fn()) {
-  scenarios.run(main, autostart: false, files: [("safe", safe), ("hasty", hasty)], scene)
+  scenarios.run(
+    main,
+    autostart: false,
+    files: [("safe", safe), ("hasty", hasty), ("turns", turns)],
+    scene,
+  )
 }
 
 // Expects this code and this output, up to the last line's counts, which depend on the seed.
@@ -224,7 +230,7 @@ test "a trace shows a lost token being resent, and a repeated one being ignored"
 
 test "a file with any byte changed gets a verdict or an error" (position: u16, byte: u8)
     with scenarios {
-  var damaged = copy safe.bytes
+  var damaged = copy each(safe, turns).bytes
   damaged[Int(position) % damaged.size] = byte
   with_tool(() => {
     scenarios.write_file("damaged", damaged)
@@ -282,4 +288,163 @@ test "a bare `off` among several conditions is refused" with scenarios {
     expect run_command("-", input: hot_arm.replace("off moving", "off"))
       == refusal("line 6: this controller has several conditions, so say which one")
   })
+}
+
+test "a file with hazard lines gets a summary, and then each hazard's full report" with scenarios {
+  with_tool(
+    () => expect run_command("turns --loss 0 --duplicates 0") == printed(1, """
+      crash: ALL CLEAR
+      drop: ALL CLEAR
+      pinch: POSSIBLE OVERLAP: clamp open #2 (from line 13), right moving #1 (lines 24-25)
+
+      Hazard crash:
+      ALL CLEAR: these can't all hold at once: left moving, right moving.
+        left moving #1 (lines 17-18) ended before right moving #1 (lines 24-25) began:
+          left -> right: done (sent at line 20, received at line 23)
+      There is no other interval of left moving.
+      Token: 4 passes, 0 resends, 0 packets lost.
+
+      Hazard drop:
+      ALL CLEAR: these can't all hold at once: left moving, left gripper open.
+        left moving #1 (lines 17-18) ended before left gripper open #1 (from line 19) began, on the same controller.
+      There is no other interval of left moving.
+      Token: 2 passes, 0 resends, 0 packets lost.
+
+      Hazard pinch:
+      POSSIBLE OVERLAP: no messages keep these apart.
+        clamp open #2 (from line 13)
+        right moving #1 (lines 24-25)
+      They all hold at once if each controller gets this far and pauses:
+        clamp after line 13
+        left after line 20
+        right after line 24
+      Token: 2 passes, 0 resends, 0 packets lost.
+      """)
+  )
+}
+
+test "with hazard lines, each line of a trace begins with its hazard's name" with scenarios {
+  with_tool(() => {
+    traced = run_command("turns --trace").stdout
+    trace = traced.strip_suffix(run_command("turns").stdout) else panic("the report comes last")
+    var names = trace.lines().map(line => line.cut_text(": tick ").0)
+    names.dedup()
+    expect names == ["crash", "drop", "pinch"]
+    expect run_command("hasty --trace --brief").stdout.starts_with("tick ")
+  })
+}
+
+const open_clamp = """
+  watch clamp open
+  watch left moving
+  watch right moving
+  hazard crash: left moving, right moving
+  hazard pinch-left: clamp open, left moving
+  hazard pinch-right: right moving, clamp open
+  clamp: on
+  clamp: end
+  left: on
+  left: off
+  left: send done to right
+  left: end
+  right: receive done from left
+  right: on moving
+  right: off moving
+  right: end
+  """
+
+test "robots that take turns can each overlap a clamp that stays open" with scenarios {
+  with_tool(
+    () => expect run_command("- --brief", input: open_clamp) == printed(1, """
+      crash: ALL CLEAR
+      pinch-left: POSSIBLE OVERLAP: clamp open #1 (from line 7), left moving #1 (lines 9-10)
+      pinch-right: POSSIBLE OVERLAP: right moving #1 (lines 14-15), clamp open #1 (from line 7)
+      """)
+  )
+}
+
+test "an overlap outranks an undecided hazard, and missing history is listed once" with scenarios {
+  summary = """
+    crash: UNDECIDED
+    pinch-left: POSSIBLE OVERLAP: clamp open #1 (from line 7), left moving #1 (lines 9-10)
+    pinch-right: UNDECIDED
+    Missing history:
+      right's history was cut after 1 event
+    """
+  with_tool(() => {
+    expect run_command("- --brief --cut right=1", input: open_clamp) == printed(1, summary)
+    expect run_command("- --cut right=1", input: open_clamp).stdout
+      .starts_with("{summary}\n\nHazard crash:\nUNDECIDED: ")
+  })
+}
+
+test "a mistyped condition in a hazard is refused" with scenarios {
+  with_tool(() => {
+    expect run_command("-", input: open_clamp.replace("open, left moving", "open, left movng"))
+      == refusal("line 5: this names a condition that isn't declared")
+  })
+}
+
+const in_order = """
+  watch clamp wide open
+  watch left moving
+  watch left gripper open
+  watch right moving
+  hazard pinch: clamp wide open, right moving
+  hazard drop: left moving, left gripper open
+  hazard crash: left moving, right moving
+  clamp: on wide open
+  clamp: off
+  clamp: send closed to left
+  clamp: end
+  left: receive closed from clamp
+  left: on gripper open
+  left: off gripper open
+  left: on moving
+  left: off moving
+  left: send go to right
+  left: end
+  right: receive go from left
+  right: on
+  right: end
+  """
+
+test "a controller that a hazard doesn't name still carries order" with scenarios {
+  with_tool(() => {
+    expect run_command("- --brief --loss 90 --seed 7", input: in_order)
+      == printed(0, "pinch: ALL CLEAR\ndrop: ALL CLEAR\ncrash: ALL CLEAR")
+  })
+}
+
+test "hazards may share conditions, on one controller or several" with scenarios {
+  input = """
+    watch arm moving
+    watch arm released
+    watch door open
+    hazard drop: arm moving, arm released
+    hazard throw: door open, arm released, arm moving
+    hazard entry: door open
+    arm: on moving
+    arm: off moving
+    arm: on released
+    arm: on moving
+    arm: off released
+    arm: off moving
+    arm: send parked to door
+    arm: on moving
+    arm: on released
+    arm: off moving
+    arm: end
+    door: receive parked from arm
+    door: on
+    door: off
+    door: end
+    """
+  with_tool(
+    () => expect run_command("- --brief", input: input) == printed(1, """
+      drop: POSSIBLE OVERLAP: arm moving #2 (lines 10-12), arm released #1 (lines 9-11)
+      throw: POSSIBLE OVERLAP: door open #1 (lines 19-20), arm released #2 (from line 15), arm moving #3 (lines 14-16)
+      entry: POSSIBLE OVERLAP: door open #1 (lines 19-20)
+      """)
+  )
 }
