@@ -10,6 +10,7 @@ import ./simulation { Cuts, Outcome }
 // Exits with 1 if any could, else 3 if any is undecided, else 0, or with 2 for an error.
 data Options {
   file: cli.FileOrDash,      // the cell's controllers and their events, or - for standard input
+  hazard: List<Text>,        // check only the hazards that are named
   brief: Bool,               // print only the summary, with a line for each hazard
   seed: Int = 1,             // chooses the delays, and which packets are lost
   loss: Percent = 20,        // how many of the monitors' packets are lost
@@ -21,6 +22,7 @@ data Options {
 
 Options is cli.Cli {
   file as "FILE",
+  hazard as "--hazard NAME",
   loss as "--loss PERCENT",
   duplicates as "--duplicates PERCENT",
   cut as "--cut NAME=EVENTS",
@@ -28,6 +30,7 @@ Options is cli.Cli {
 }
 
 data UnknownController { name: Text }
+data UnknownHazard { name: Text }
 
 const error_code: u8 = 2
 
@@ -44,6 +47,19 @@ fn read_description(file: cli.FileOrDash) -> Description {
 
 fn find_controller(cell: Cell, name: Str) -> Size {
   cell.find(name) else fail UnknownController { name }
+}
+
+// Returns the hazards to check, in the file's order.
+fn Options.chosen(self, hazards: [Hazard]) -> List<Hazard> {
+  for name in @hazard {
+    if not hazards.any(hazard => hazard.name == name) { fail UnknownHazard { name } }
+  }
+
+  hazards.filter(hazard => @hazard.is_empty() or @hazard.has(hazard.name))
+}
+
+spec fn Options.asks_for(self, hazard: Hazard) -> Bool {
+  @hazard.size == 0 or any name in @hazard { name == hazard.name }
 }
 
 fn Options.faults(self, cell: Cell) -> Faults {
@@ -110,22 +126,26 @@ fn run(options: Options) -> u8 {
   // A script that reads only the exit code is told the truth about the cell that was read.
   claim if succeeds and result == 0 {
     any read_description(_) returned description {
-      every hazard in description.hazards { description.cell.is_safe(hazard) }
-        and every script in description.cell.scripts { script.has_end }
+      every hazard in description.hazards {
+        if options.asks_for(hazard) { description.cell.is_safe(hazard) }
+      } and every script in description.cell.scripts { script.has_end }
     }
   }
 
   claim if succeeds and result == 1 {
     any read_description(_) returned description {
       any hazard in description.hazards {
-        any indexes: List<Size> { description.cell.is_overlap(hazard, indexes) }
+        options.asks_for(hazard)
+          and any indexes: List<Size> { description.cell.is_overlap(hazard, indexes) }
       }
     }
   }
 
   description = read_description(options.file)
   var findings = List<Finding>()
-  for hazard in description.hazards { findings.push(options.check(description, hazard)) }
+  for hazard in options.chosen(description.hazards) {
+    findings.push(options.check(description, hazard))
+  }
 
   options.print(findings, description.has_hazard_lines)
   exit_code(findings)
@@ -137,6 +157,7 @@ fn main() -> u8 {
     message = match e {
       InvalidLine(invalid) => "line {invalid.line}: {invalid.mistake.message}"
       UnknownController(unknown) => "no controller is named {unknown.name}"
+      UnknownHazard(unknown) => "no hazard is named {unknown.name}"
       io.Error(error) => "{error}"
     }
 

@@ -1,5 +1,7 @@
 // These tests run the real main on a simulated machine.
+import random
 import server/scenarios { CommandResult, run_command }
+import ./model { Story, Watch, earliest, random_story }
 
 const safe: Str = embed "../examples/safe.cell"
 const hasty: Str = embed "../examples/hasty.cell"
@@ -447,4 +449,114 @@ test "hazards may share conditions, on one controller or several" with scenarios
       entry: POSSIBLE OVERLAP: door open #1 (lines 19-20)
       """)
   )
+}
+
+test "--hazard checks only those named, once each and in the file's order" with scenarios {
+  with_tool(() => {
+    expect run_command("turns --brief --hazard drop --hazard crash --hazard drop")
+      == printed(0, "crash: ALL CLEAR\ndrop: ALL CLEAR")
+    expect run_command("turns --hazard drop").stdout
+      .starts_with("drop: ALL CLEAR\n\nHazard drop:\n")
+    expect run_command("safe --hazard all") == run_command("safe")
+  })
+}
+
+test "the missing history of a controller that no checked hazard names prevents an all clear"
+    with scenarios {
+  input = in_order.replace("clamp: end\n", "")
+  with_tool(() => {
+    expect run_command("- --brief --hazard crash --hazard drop", input: input) == printed(3, """
+      drop: UNDECIDED
+      crash: UNDECIDED
+      Missing history:
+        clamp's history has no end
+      """)
+  })
+}
+
+test "an unknown hazard is refused, before any trace" with scenarios {
+  name = each("pinc", "all")
+  with_tool(() => {
+    expect run_command("turns --trace --hazard crash --hazard {name}")
+      == refusal("no hazard is named {name}")
+  })
+}
+
+// A story with what's wrong with its monitors.
+data Trial { story: Story, cuts: Map<Size, Size>, unplugged: Size? }
+
+fn random_trial(edit rng: random.Rng) -> Trial {
+  var story = random_story(edit rng, rng.between(0, 3)), cuts = Map<Size, Size>()
+  count = story.steps.size
+  if rng.chance(0.1) { story = story.with_stray_message(edit rng) }
+  if rng.chance(0.1) { story.has_end[rng.below(count)] = false }
+  if rng.chance(0.2) { cuts[rng.below(count)] = rng.below(12) }
+  Trial { story, cuts, unplugged: if rng.chance(0.2) { rng.below(count) } else { none } }
+}
+
+// What the model says of one hazard, without knowing of any other, and without line numbers.
+fn Trial.verdict(self, watches: [Watch]) -> Text {
+  is_severed = watches.any(watch => watch.controller == @unplugged)
+    and watches.any(watch => watch.controller != @unplugged)
+  if earliest(Story { ..@story, watches }.overlaps(@cuts)) is some(indexes) and not is_severed {
+    intervals = List.filled_by(watches.size, at => "{watches[at].text()} #{indexes[at] + 1}")
+    return "POSSIBLE OVERLAP: {intervals.join(", ")}"
+  }
+
+  if @is_missing_history() or @unplugged is not none { "UNDECIDED" } else { "ALL CLEAR" }
+}
+
+fn Trial.is_missing_history(self) -> Bool {
+  @story.stalls()
+    or @story.has_end.has(false)
+    or @cuts.any((number, cut) => cut <= @story.steps[number].size)
+}
+
+fn without_line_numbers(line: Str) -> Text {
+  line.split(')').map(part => part.cut_text(" (").0).join("")
+}
+
+test "each hazard gets the model's verdict, whichever others are declared or checked" (seed: Int)
+    with scenarios {
+  var rng = random.new(seed)
+  trial = random_trial(edit rng)
+  var options = "--seed {rng.below(1000)} --loss {rng.below(4) * 30}"
+  for number, cut in trial.cuts { options.add(" --cut c{number}={cut}") }
+  if trial.unplugged is some(number) { options.add(" --unplug c{number}") }
+
+  var hazard_lines = "", expected = List<Text>(), watches = copy trial.story.watches
+  checks_all = rng.chance(0.5)
+  for number in 0..rng.between(1, 5) {
+    rng.shuffle(edit watches)
+    listed = watches.first_items(rng.between(1, 4))
+    hazard_lines.add("hazard h{number}: {listed.map(watch => watch.text()).join(", ")}\n")
+    if not checks_all {
+      if number > 0 and rng.chance(0.5) { continue }
+      options.add(" --hazard h{number}")
+    }
+
+    expected.push("h{number}: {trial.verdict(listed)}")
+  }
+
+  verdicts = expected.join("\n")
+  code = if verdicts.contains("OVERLAP") {
+    1
+  } else if verdicts.contains("UNDECIDED") {
+    3
+  } else {
+    0
+  }
+
+  input = trial.story.text(hazard_lines)
+  with_tool(() => {
+    brief = run_command("- --brief {options}", input: input)
+    (summary, missing) = brief.stdout.cut_text("Missing history:\n")
+    expect summary.lines().map(without_line_numbers) == expected
+    expect (missing is not none) == trial.is_missing_history()
+
+    full = run_command("- {options}", input: input)
+    expect full.stdout.cut_text("\nHazard ").0 == brief.stdout
+    expect full.stdout.count("\nHazard ") == expected.size
+    expect brief.exit_code == code and full.exit_code == code
+  })
 }

@@ -112,10 +112,11 @@ pub fn Story.with_stray_message(self, edit rng: random.Rng) -> Story {
   story
 }
 
-pub fn Story.text(self) -> Text {
+pub fn Story.text(self, hazard_lines: Str = "") -> Text {
   var text = ""
   for watch in @watches { text.add("watch {watch.text()}\n") }
   for number in @watched_count..@steps.size { text.add("relay c{number}\n") }
+  text.add(hazard_lines)
 
   for number, steps in @steps {
     for step in steps {
