@@ -4,7 +4,7 @@ import system
 import ./cell { Cell, Description, Hazard, InvalidLine, Parser }
 import ./network { Faults, Percent }
 import ./report
-import ./simulation { Cuts, Outcome }
+import ./simulation { Cuts, Outcome, Simulation }
 
 // Says, for each of a robot cell's hazards, whether its conditions could all have held at once.
 // Exits with 1 if any could, else 3 if any is undecided, else 0, or with 2 for an error.
@@ -86,26 +86,46 @@ data Finding {
   full_report: Text?,
 }
 
-fn Options.check(self, description: Description, hazard: Hazard) -> Finding {
-  proved require hazard.fits(description.cell)
+fn Options.check(self, description: Description, hazards: [Hazard]) -> List<Finding> {
+  proved require every hazard in hazards { hazard.fits(description.cell) }
 
-  claim if succeeds and result.outcome is :decided(verdict) {
-    verdict.is_right(description.cell, hazard)
+  claim if succeeds {
+    result.size == hazards.size and every at, finding in result {
+      if finding.outcome is :decided(verdict) { verdict.is_right(description.cell, hazards[at]) }
+    }
   }
 
   cell = description.cell
+  var findings = List<Finding>(), earlier: Simulation? = none
+  for hazard in hazards {
+    finished = match earlier.take() {
+      some(reused) => simulation.recheck(reused, cell, hazard)
+      none => @simulate(description, hazard)
+    }
+
+    findings.push(Finding {
+      name: hazard.name,
+      outcome: finished.outcome(),
+      summary_line: report.summary_line(cell, finished),
+      summary_end: report.summary_end(cell, finished),
+      full_report: if @brief { none } else { report.text(cell, finished) },
+    })
+
+    // A full report or a trace shows the packets, so there each hazard gets a whole run to itself.
+    if @brief and not @trace { earlier = finished }
+  }
+
+  findings
+}
+
+fn Options.simulate(self, description: Description, hazard: Hazard) -> Simulation {
+  proved require hazard.fits(description.cell)
+
+  cell = description.cell
   prefix: Text = if description.has_hazard_lines { "{hazard.name}: " } else { "" }
-  finished = simulation.run_observed(cell, hazard, @faults(cell), @cuts(cell), sent => {
+  simulation.run_observed(cell, hazard, @faults(cell), @cuts(cell), sent => {
     if @trace { Console.print(prefix + report.trace_line(cell, sent)) }
   })
-
-  Finding {
-    name: hazard.name,
-    outcome: finished.outcome(),
-    summary_line: report.summary_line(cell, finished),
-    summary_end: report.summary_end(cell, finished),
-    full_report: if @brief { none } else { report.text(cell, finished) },
-  }
 }
 
 fn Options.print(self, findings: [Finding], has_hazard_lines: Bool) {
@@ -142,11 +162,7 @@ fn run(options: Options) -> u8 {
   }
 
   description = read_description(options.file)
-  var findings = List<Finding>()
-  for hazard in options.chosen(description.hazards) {
-    findings.push(options.check(description, hazard))
-  }
-
+  findings = options.check(description, options.chosen(description.hazards))
   options.print(findings, description.has_hazard_lines)
   exit_code(findings)
 }

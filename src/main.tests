@@ -474,6 +474,16 @@ test "the missing history of a controller that no checked hazard names prevents 
   })
 }
 
+test "a hazard's trace and full report are the same when it's checked alone" with scenarios {
+  with_tool(() => {
+    alone = run_command("turns --trace --hazard pinch").stdout
+    together = run_command("turns --trace").stdout
+    expect together.cut_text("Hazard pinch:").1 == alone.cut_text("Hazard pinch:").1
+    expect together.contains(alone.cut_text("pinch: POSSIBLE").0)
+    expect together.starts_with(run_command("turns --trace --brief").stdout)
+  })
+}
+
 test "an unknown hazard is refused, before any trace" with scenarios {
   name = each("pinc", "all")
   with_tool(() => {

@@ -75,6 +75,19 @@ pub fn Monitor.new(number: Size, hazard: Hazard, controller_count: Size) -> Moni
   Monitor { number, custody: :holding(Token.new(hazard, controller_count)) }
 }
 
+// Forgets all but its history, so that another hazard can be checked against that.
+pub fn Monitor.forget_token(edit self) {
+  @custody = :elsewhere
+  @hop = 0
+  @discards.clear()
+}
+
+// Takes a hazard's new token, and applies the history that it already has.
+pub fn Monitor.start_token(edit self, hazard: Hazard, controller_count: Size) -> List<Packet> {
+  @custody = :holding(Token.new(hazard, controller_count))
+  @use_token(hazard)
+}
+
 pub fn Monitor.on_record(edit self, hazard: Hazard, take record: Record) -> List<Packet> {
   claim @hop >= old @hop
   claim @history.record_count() == (old @history).record_count() + 1

@@ -62,6 +62,7 @@ pub fn run_observed(
   proved require hazard.fits(cell)
 
   claim identical(result.hazard, hazard) and result.agrees_with(cell) and result.has_one_token()
+  claim result.is_over(cell)
 
   // The token doesn't go round for ever.
   claim every monitor in result.monitors { monitor.hop <= max_passes(cell, hazard) }
@@ -101,24 +102,76 @@ pub fn run_observed(
     simulation.network.soon(:step(number))
   }
 
-  while simulation.network.next() is some(occurrence) {
-    invariant simulation.is_ready_to_send(cell, [])
-    invariant simulation.has_settings(hazard, old faults, old cuts)
-
-    is_resend = occurrence is :timeout(_, _)
-    packets = simulation.handle(cell, occurrence)
-    for at, packet in packets {
-      invariant simulation.is_ready_to_send(cell, packets[at..])
-
-      fate = simulation.network.send(packet)
-      if is_resend { simulation.resend_count += 1 }
-      if fate is :lost { simulation.loss_count += 1 }
-      observe(Transmission { time: simulation.network.now, packet, is_resend, fate })
-    }
-  }
-
+  simulation.run_out(cell, observe)
   proof nothing_is_left_undone(simulation, cell)
   simulation
+}
+
+// Checks another hazard against the histories that a run has left with its monitors, which saves
+// running the controllers again. The verdict is that of a run of its own, but the packets aren't.
+pub fn recheck(take earlier: Simulation, cell: Cell, hazard: Hazard) -> Simulation {
+  proved require earlier.is_over(cell) and hazard.fits(cell)
+
+  claim identical(result.hazard, hazard) and result.agrees_with(cell) and result.has_one_token()
+  claim result.is_over(cell)
+  claim every monitor in result.monitors { monitor.hop <= max_passes(cell, hazard) }
+  claim match result.outcome() {
+    :decided(_) => true
+    :waiting(at) => not result.monitors[at].history.is_complete
+    :undelivered(from, to) => result.network.faults.sever(from, to)
+  }
+
+  // The faults and cuts are the earlier run's, and explain any missing history as they did there.
+  claim result.has_settings(hazard, old earlier.network.faults, old earlier.cuts)
+  claim every number, monitor in result.monitors {
+    monitor.history.is_complete or result.explains_missing_history(cell, result.cuts, number)
+  }
+
+  var simulation = Simulation { ..earlier, hazard, resend_count: 0, loss_count: 0 }
+  for edit monitor in simulation.monitors { monitor.forget_token() }
+
+  first = hazard.conditions[0].controller
+  packets = simulation.monitors[first].start_token(hazard, cell.scripts.size)
+  simulation.send(cell, packets, is_resend: false, _ => {})
+  simulation.run_out(cell, _ => {})
+  proof nothing_is_left_undone(simulation, cell)
+  simulation
+}
+
+fn Simulation.run_out(edit self, cell: Cell, observe: fn(Transmission)) {
+  proved require @is_ready_to_send(cell, [])
+
+  claim @is_over(cell) and @has_settings(old @hazard, old @network.faults, old @cuts)
+
+  while @network.next() is some(occurrence) {
+    invariant @is_ready_to_send(cell, [])
+    invariant @has_settings(old @hazard, old @network.faults, old @cuts)
+
+    is_resend = occurrence is :timeout(_, _)
+    packets = @handle(cell, occurrence)
+    @send(cell, packets, is_resend, observe)
+  }
+}
+
+fn Simulation.send(
+  edit self,
+  cell: Cell,
+  packets: [Packet],
+  is_resend: Bool,
+  observe: fn(Transmission),
+) {
+  proved require @is_ready_to_send(cell, packets)
+
+  claim @is_ready_to_send(cell, []) and @has_settings(old @hazard, old @network.faults, old @cuts)
+
+  for at, packet in packets {
+    invariant @is_ready_to_send(cell, packets[at..])
+
+    fate = @network.send(packet)
+    if is_resend { @resend_count += 1 }
+    if fate is :lost { @loss_count += 1 }
+    observe(Transmission { time: @network.now, packet, is_resend, fate })
+  }
 }
 
 // Returns the packets that a monitor sends in response.

@@ -158,3 +158,24 @@ test "a hazard's token starts at its first condition, and only a roll call visit
   expect run(cell, hazard_of([0]), faults, Map()).outcome() == :undelivered(0, 1)
   expect run(cell, hazard_of([2, 0]), Faults {}, Map()).outcome() == :decided(:all_clear(1))
 }
+
+test "rechecking gives each hazard the outcome of a run of its own" (seed: Int) {
+  var rng = random.new(seed), cuts = Cuts(), faults = random_faults(edit rng)
+  story = random_story(edit rng, 2)
+  if rng.chance(0.3) { cuts[rng.below(story.steps.size)] = rng.below(12) }
+  if rng.chance(0.3) { _ = faults.unplugged.add(rng.below(story.steps.size)) }
+
+  description = parse(story.text())
+  var conditions = copy description.hazards[0].conditions
+  var simulation = run_text(story.text(), faults, cuts)
+  for _ in 0..6 {
+    rng.shuffle(edit conditions)
+    hazard = Hazard { name: "test", conditions: conditions.first_items(rng.between(1, 3)) }
+    simulation = recheck(simulation, description.cell, hazard)
+    match run(description.cell, hazard, faults, cuts).outcome() {
+      :decided(:overlap(indexes)) => expect simulation.outcome() == :decided(:overlap(indexes))
+      :decided(:all_clear(_)) => expect simulation.outcome() is :decided(:all_clear(_))
+      :waiting(_) | :undelivered(_, _) => expect simulation.outcome() is not :decided(_)
+    }
+  }
+}

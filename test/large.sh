@@ -19,10 +19,29 @@ ring() {
   }'
 }
 
+# Adds ten hazards to a ring of this many controllers, each of two neighbors.
+with_hazards() {
+  awk -v count="$1" 'NR == count + 1 {
+    for (h = 0; h < 10; h++) print "hazard h" h ": c" h % count " moving, c" (h + 1) % count " moving"
+  } { print }'
+}
+
+# Prints a controller whose two conditions take turns, a million events in all.
+one_controller() {
+  awk 'BEGIN {
+    print "watch arm moving\nwatch arm released"
+    for (round = 0; round < 250000; round++) {
+      print "arm: on moving\narm: off moving\narm: on released\narm: off released"
+    }
+    print "arm: end"
+  }'
+}
+
 # Runs the program on standard input, and checks its exit code and how many lines have some text.
+# A fourth argument is an option.
 expect() {
   code=0
-  "$PROGRAM" - --loss 50 > out || code=$?
+  "$PROGRAM" - --loss 50 ${4:-} > out || code=$?
   lines=$(grep -cF -- "$3" out || true)
   if [ "$code" != "$1" ] || [ "$lines" != "$2" ]; then
     echo "expected $1 and $2 lines with '$3', but got $code and $lines: $(head -n 5 out)"
@@ -34,3 +53,6 @@ ring 3 100000 | expect 0 199999 'ended before'
 ring 3 100000 99999 | expect 1 3 'moving #99999 '
 ring 300 20 | expect 0 39 'ended before'
 ring 300 20 17 | expect 1 300 'moving #17 '
+ring 10 25000 | with_hazards 10 | expect 0 10 ': ALL CLEAR' --brief
+ring 3 100000 99999 | with_hazards 3 | expect 1 10 'moving #99999 ' --brief
+one_controller | expect 0 499999 'began, on the same controller.'

@@ -39,10 +39,15 @@ spec fn Simulation.keeps_controllers_moving(self, cell: Cell, handling: Occurren
     }
 }
 
+// Whether nothing more can happen.
+pub spec fn Simulation.is_over(self, cell: Cell) -> Bool {
+  @is_ready_to_send(cell, [])
+    and every occurrence: Occurrence { not @network.is_pending(occurrence) }
+    and every number: Size { @network.records_due(number) == 0 }
+}
+
 proof fn nothing_is_left_undone(simulation: Simulation, cell: Cell) {
-  require simulation.is_ready_to_send(cell, [])
-  require every occurrence: Occurrence { not simulation.network.is_pending(occurrence) }
-  require every number: Size { simulation.network.records_due(number) == 0 }
+  require simulation.is_over(cell)
 
   claim every number, monitor in simulation.monitors {
     if monitor.custody is :passing(to, _) { simulation.network.faults.sever(number, to) }
