@@ -226,8 +226,14 @@ fn Parser.add_hazard(edit self, heading: Str, list: Str) {
 }
 
 fn Parser.listed_conditions(self, list: Str) -> List<Condition> {
+  claim if succeeds {
+    result.size >= 1 and every condition in result { condition.controller < @scripts.size }
+  }
+
   var conditions = List<Condition>()
   for item in list.split(',') {
+    invariant conditions.size + _rest.remaining().size >= 1
+
     words = item.words().list()
     [controller, _, ..] = words else fail Mistake.bad_hazard
     conditions.push(@condition_of(@number_of(controller), words[1..]))

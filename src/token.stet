@@ -64,6 +64,17 @@ pub spec fn Verdict.is_right(self, cell: Cell, hazard: Hazard) -> Bool {
   }
 }
 
+// A hazard has only one right verdict, so nothing else that a file declares or a run does can give
+// it another.
+pub proof fn right_verdicts_agree(cell: Cell, hazard: Hazard, first: Verdict, second: Verdict) {
+  require first.is_right(cell, hazard), second.is_right(cell, hazard)
+
+  claim match first {
+    :overlap(indexes) => second is :overlap(others) and others == indexes
+    :all_clear(_) => second is :all_clear(_)
+  }
+}
+
 // The token is never passed more often than this, not counting resends.
 pub spec fn max_passes(cell: Cell, hazard: Hazard) -> Int {
   range_list(0, hazard.conditions.size).sum(seat => events_for(cell, hazard, seat) + 1)
@@ -137,10 +148,20 @@ pub fn Token.visit(
   claim if history.is_complete { @next(hazard) != :visit(controller) }
 
   @is_complete[controller] = history.is_complete
+  spec arrived = self
   var discards = List<Discard>()
 
   // One of this controller's candidates can unseat another, so a seat may come up many times.
   while @unsettled_seat(hazard, controller) is some(seat) {
+    invariant @seats.size == hazard.conditions.size and identical(@is_complete, arrived.is_complete)
+    invariant every cell: Cell {
+      if (old self).agrees_with(cell, hazard) and history.is_record_of(cell, controller) {
+        @agrees_with(cell, hazard)
+          and @has_kept_up_with(arrived, cell, hazard)
+          and every discard in discards { discard.is_true(cell, hazard) }
+      }
+    }
+
     first = @seats[seat].candidate
     @advance(hazard, seat, history)
     for index in first..@seats[seat].candidate {
@@ -167,6 +188,18 @@ fn Token.unsettled_seat(self, hazard: Hazard, controller: Size) -> Size? {
 // Moves a seat on to the first interval that may still be in an overlap. That stands, unless the
 // history doesn't go far enough.
 fn Token.advance(edit self, hazard: Hazard, seat: Size, history: History) {
+  require seat < @seats.size == hazard.conditions.size, not @seats[seat].stands()
+
+  claim @seats.size == old @seats.size and identical(@is_complete, old @is_complete)
+  claim every cell: Cell {
+    if (old self).agrees_with(cell, hazard)
+        and history.is_record_of(cell, hazard.conditions[seat].controller) {
+      @agrees_with(cell, hazard) and @has_kept_up_with(old self, cell, hazard)
+    }
+  }
+
+  claim if history.is_complete { @seats[seat].stands() or @exhausted is not none }
+
   heard = @seats[seat].heard
   intervals = history.intervals(hazard.conditions[seat].number)
   candidate = first_not_ended(intervals, @seats[seat].candidate, heard)

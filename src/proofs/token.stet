@@ -74,6 +74,17 @@ pub spec fn Token.progress(self, cell: Cell, hazard: Hazard) -> Int {
     + if @exhausted is none { 0 } else { 1 + @is_complete.count(is_complete => is_complete) }
 }
 
+// Whether the token has made progress since `before`, or else still has the same seats to settle.
+spec fn Token.has_kept_up_with(self, before: Token, cell: Cell, hazard: Hazard) -> Bool {
+  @seats.size == before.seats.size
+    and (before.exhausted is none or @exhausted is not none)
+    and @progress(cell, hazard) >= before.progress(cell, hazard)
+    and if @progress(cell, hazard) == before.progress(cell, hazard) {
+      (@exhausted is none) == (before.exhausted is none)
+        and every at, seat in @seats { seat.stands() == before.seats[at].stands() }
+    }
+}
+
 spec fn events_covered(seats: [Seat], cell: Cell, hazard: Hazard) -> Int {
   range_list(0, seats.size).sum(at => covered_at(seats, cell, hazard, at))
 }
