@@ -30,7 +30,9 @@ pub fn pauses(cell: Cell, simulation: Simulation, indexes: [Size]) -> State {
       not cell.has_ended(state, conditions[peer], indexes[peer])
     }
 
-    state.merge(intervals(simulation, seat)[index].began)
+    began = intervals(simulation, seat)[index].began
+    prove cell.is_consistent(began)
+    state.merge(began)
   }
 
   state
