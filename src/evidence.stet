@@ -24,7 +24,6 @@ pub fn pauses(cell: Cell, simulation: Simulation, indexes: [Size]) -> State {
   spec conditions = simulation.hazard.conditions
   var state = State.new()
   for seat, index in indexes {
-    invariant cell.is_consistent(state)
     invariant every peer in 0..seat { cell.has_begun(state, conditions[peer], indexes[peer]) }
     invariant every peer in 0..indexes.size {
       not cell.has_ended(state, conditions[peer], indexes[peer])

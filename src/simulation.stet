@@ -145,7 +145,6 @@ fn Simulation.run_out(edit self, cell: Cell, observe: fn(Transmission)) {
 
   while @network.next() is some(occurrence) {
     invariant @is_ready_to_send(cell, [])
-    invariant @has_settings(old @hazard, old @network.faults, old @cuts)
 
     is_resend = occurrence is :timeout(_, _)
     packets = @handle(cell, occurrence)

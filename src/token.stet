@@ -153,7 +153,6 @@ pub fn Token.visit(
 
   // One of this controller's candidates can unseat another, so a seat may come up many times.
   while @unsettled_seat(hazard, controller) is some(seat) {
-    invariant @seats.size == hazard.conditions.size and identical(@is_complete, arrived.is_complete)
     invariant every cell: Cell {
       if (old self).agrees_with(cell, hazard) and history.is_record_of(cell, controller) {
         @agrees_with(cell, hazard)
