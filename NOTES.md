@@ -33,7 +33,8 @@ The first six hold for each hazard, even if several of its conditions are on one
   without hazard lines, and a name that's given twice is checked once.
 - Reports list controllers in the order of their first `watch` lines, and then the relays, whichever
   hazard they're about.
-- `--trace` prints one hazard's packets after another's, all before the summary, even with `--brief`.
+- `--trace` prints one hazard's packets after another's, all before the summary or the report. It
+  does so with `--brief` too.
 - A line ends with LF or CR LF. Any other line break inside a line, such as a lone CR, is an error.
   That goes for a comment too, where it could hide an event.
 - Only the monitors' packets are lost or duplicated. Controllers' messages are delayed and may

@@ -1,8 +1,8 @@
 # Could They Have Overlapped
 
 Do a robot cell's messages really keep a clamp from being open while two robots move? This command
-takes each controller's events, and says whether all of their conditions could have held at once,
-under any timing. It trusts no clock, only the order that messages force.
+takes each controller's events, and says whether their conditions could have held at once, under any
+timing. It trusts no clock, only the order that messages force.
 
 It simulates the controllers, which keep vector clocks, and a monitor beside each. The monitors pass
 a token over a lossy network, and it discards intervals that ended before another began.
@@ -20,7 +20,7 @@ a token over a lossy network, and it discards intervals that ended before anothe
     There is no other interval of right moving.
     Token: 6 passes, 1 resend, 1 packet lost.
 
-An interval that ended before another began also ended before that controller's later ones. An all
+An interval that ended before another began also ended before that condition's later ones. An all
 clear is about the histories in the file, and not about others that the controllers might produce.
 
     tmp/main examples/hasty.cell                    # the earliest overlap, and how to reach it
@@ -28,19 +28,49 @@ clear is about the histories in the file, and not about others that the controll
     tmp/main examples/safe.cell --cut clamp=1       # undecided: the clamp's records stop early
     tmp/main examples/safe.cell --unplug right      # undecided: a monitor can't be reached
 
-It exits with 0 for an all clear, 1 for a possible overlap, 2 for an error and 3 if it's undecided.
 `--help` lists the options. In a trace, `token 3 [#2 #1 #1]` is the token's third pass, with the
-interval that it's considering at each watched controller, and `got 3` acknowledges it.
+interval that it's considering for each condition, and `got 3` acknowledges it.
+
+## Several hazards
+A hazard is a named list of conditions that mustn't all hold at once, and each gets its own token
+and verdict. A file without `hazard` lines has one, `all`, of every condition. examples/turns.cell
+has three:
+
+    watch clamp open
+    watch left moving
+    watch left gripper open
+    watch right moving
+    hazard crash: left moving, right moving
+    hazard drop: left moving, left gripper open
+    hazard pinch: clamp open, right moving
+
+`--brief` prints only the summary, which suits a long log:
+
+    tmp/main examples/turns.cell --brief
+
+    crash: ALL CLEAR
+    drop: ALL CLEAR
+    pinch: POSSIBLE OVERLAP: clamp open #2 (from line 13), right moving #1 (lines 24-25)
+
+If any history is missing, the summary ends by saying which, and no hazard is all clear. Without
+`--brief`, each hazard's full report follows the summary. `--hazard crash --hazard drop` checks only
+those two. With `hazard` lines, each line of a trace begins with its hazard's name.
+
+The command exits with 1 if any checked hazard has a possible overlap, else 3 if any is undecided,
+else 0. An error exits with 2.
 
 ## Describing a cell
-Declare the controllers, and then list their events. Only the order of one controller's own lines
-matters. Names and labels are single words, and `#` begins a comment.
+Declare the controllers and any hazards, and then list the events. Only the order of one
+controller's own events matters. Names and labels are single words, a condition may be several, and
+`#` begins a comment.
 
 | Line | Meaning |
 |-|-|
-| `watch clamp open` | `clamp` is a controller, whose condition is called `open`. It starts off. |
+| `watch clamp open` | `clamp` is a controller, with a condition called `open` that starts off. It may have several. |
 | `relay plc` | `plc` is a controller that has no condition. |
-| `clamp: on`, `clamp: off` | The condition begins, or ends. |
+| `hazard pinch: clamp open, left moving` | Could these hold at once? It comes after their `watch` lines. |
+| `clamp: on open`, `clamp: off open` | The condition begins, or ends. |
+| `clamp: on`, `clamp: off` | The same, if the controller has only one condition. |
 | `clamp: send closed to plc` | It sends a message, and carries on without waiting. |
 | `plc: receive closed from clamp` | It waits for the next message with that label and sender. |
 | `clamp: end` | Its history is complete. Without this line, the rest counts as missing. |
@@ -51,29 +81,33 @@ in which no controller has received a message that hasn't been sent. One interva
 another begins if it has ended in every such state where the other has begun. src/states.stet has
 the definitions.
 
-Proved of a whole run, for any cell that has been read, any cuts, any order of events, and however
-the monitors' packets are lost, repeated or delayed:
+Proved of each hazard's run, for any cell that has been read, with any number of conditions on a
+controller, any cuts, any order of events, and however the monitors' packets are lost, repeated or
+delayed:
 - **An overlap fits the messages, and is the earliest.** None of its intervals must end before
-  another begins, and no overlap has an earlier interval at any controller. All of its conditions
+  another begins, and no overlap has an earlier interval of any condition. All of its conditions
   hold at the pauses that are found for it. That stays true whatever was in the part of a history
   that was cut.
-- **An all clear is safe.** There's no state in which all of the conditions hold, every history has
+- **An all clear is safe.** There's no state in which all of its conditions hold, every history has
   an `end`, and every monitor has heard it. No monitor hears anything past its cut.
-- **The exit code agrees.** A run that gives 0 has a safe cell with every `end`, and one that gives
-  1 has a cell with an overlap.
+- **Other hazards can't change an answer.** Any two runs that decide a hazard agree on whether it's
+  all clear, and on its earliest overlap.
+- **The exit code agrees.** If it's 0, every checked hazard is safe and the cell has every `end`. If
+  it's 1, a checked hazard has an overlap.
 - **The clocks are exact.** Each counts all the events that messages force to come first, and no
   others. Each monitor's intervals are its own controller's.
-- **There's always exactly one token,** and the outcome is read from the monitor that has it. A
-  repeated token changes nothing.
-- **The token can't go round for ever.** Not counting resends, it never makes more passes than the
-  watched controllers have events, plus two for each controller, plus one.
+- **The hazard always has exactly one token,** and the outcome is read from the monitor that has it.
+  A repeated token changes nothing.
+- **The token can't go round for ever.** Not counting resends, it never makes more passes than its
+  conditions' controllers have events, counted once for each condition, plus one for each condition,
+  one for each controller and one more.
 - **A run that ends has a verdict, or a cause for having none.** Either the token is at a monitor
   whose history is incomplete, or its next link is unplugged or loses everything. A history is only
   incomplete if it was cut, has no `end`, or stops at a message that was never sent.
 - **An all clear's reasons are true.** Each discarded interval must end before its named successor
-  begins. Its messages are in the cell, and form a chain: the first is sent after that end, each
-  next one is sent by the last one's receiver after it arrived, and the last is received before that
-  beginning.
+  begins. If they're on different controllers, its messages are in the cell, and form a chain: the
+  first is sent after that end, each next one is sent by the last one's receiver after it arrived,
+  and the last is received before that beginning.
 
 The proofs stop there. They don't say that a run ends, since that takes a resend getting through by
 chance, or that it never panics or runs out of memory. Nor do they cover reading or printing text.
@@ -83,17 +117,21 @@ takes nothing from an all clear, but it leaves unproved that an overlap can be r
 Checked as it runs, by stopping the program, which no file should be able to cause:
 - An all clear's reasons rule out every combination. That's checked before each is printed. The
   check is proved to be enough, but that the reasons always pass it is only tested.
-- A condition goes on and off in turn, and the clock in a controller's records never goes back.
+- A condition goes on and off in turn, and the clock never goes back from one interval to its next.
 
 Only tested, mostly on thousands of random cells, against a model that visits every state that a
 cell could be in and has no vector clocks:
 - That a file is read as it was written, with the nth receive of a label taking its nth send, and
   that the options set the faults and cuts that they name.
-- That a run ends, even at 99% loss, and exits with the code for its verdict, or 2 for an error.
+- That a run ends, even at 99% loss, and exits with the code for its verdicts, or 2 for an error.
 - That an overlap's pauses can be reached, even in a cell that deadlocks later.
 - That with history missing, an overlap that the records already show is reported.
-- That the printed words and line numbers match the verdict, its pauses and its reasons, and that an
-  undecided report says which histories are missing, and why.
+- That with history missing or a link dead, whether a hazard is decided at all doesn't depend on the
+  other hazards.
+- That the printed words and line numbers match the verdict, its pauses and its reasons, and that a
+  summary or an undecided report says which histories are missing, and why.
 
 A million events among three controllers take about 2 seconds and 300 MB. Memory grows with the
-number of events times the number of controllers.
+number of events times the number of controllers. `--brief` runs the controllers only once, so ten
+hazards take up to about twice as long as one, unless a high `--loss` slows each token. With a full
+report or a trace, each hazard has a whole run of its own.
