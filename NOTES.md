@@ -1,7 +1,11 @@
 # Notes
 
 ## Open questions about the spec
-None.
+- Which message does a short receive take if several controllers send its label to its controller?
+  That would depend on timing, and a guess could give a false all clear. So the file is refused, as
+  one whose sender can't be worked out. That's so even if long receives take all of the other
+  senders' messages, since it might be waiting for one more of theirs. Every receive of that label
+  by that controller then needs its `from`.
 
 ## Rules that must always hold
 The first six hold for each hazard, even if several of its conditions are on one controller.
@@ -17,6 +21,10 @@ The first six hold for each hazard, even if several of its conditions are on one
 7. A hazard's verdict and earliest overlap never depend on which other hazards are declared or
    checked, or in what order.
 8. Exit code 0 means that every checked hazard is all clear.
+9. A short receive, which has no `from`, only ever takes a message that has its label and was sent
+   to its controller. No message is taken twice.
+10. A file with short receives gets just what it would with their senders typed in.
+11. Every file that was accepted before there were short receives prints what it did then.
 
 ## Other rules
 - An overlap that the records already show is reported, even if history is missing. An all clear
@@ -40,7 +48,12 @@ The first six hold for each hazard, even if several of its conditions are on one
 - Only the monitors' packets are lost or duplicated. Controllers' messages are delayed and may
   overtake each other, and a controller's records reach its monitor late but in order.
 - A controller that waits for a message that's never sent stops there, as in a deadlock or after a
-  mistyped label. That's missing history, and not an error in the file.
+  mistyped label. That's missing history, and not an error in the file, unless the receive is short
+  and no line sends its label to its controller.
+- Only `send` lines say who a short receive's sender is. All of them count, even one that's cut or
+  never reached, and another receive's `from` doesn't.
+- Senders are worked out once the whole file has been read, so any other mistake in it is reported
+  first. Then the error names the first line in the file whose sender can't be worked out.
 - A message that's sent and never received is allowed, and orders nothing.
 - A condition that's still on at `end` holds for ever. Without an `end`, it's trusted only as far as
   its controller's records go.
