@@ -10,7 +10,7 @@
 //     clamp: end
 //     plc: receive closed from clamp
 //     plc: end
-part states, proofs/states
+part matching, states, proofs/states
 
 // If a label is used again between two controllers, the nth receive takes the nth send.
 pub data Message { label: Text, from: Size, to: Size, repeat: Size }
@@ -103,8 +103,7 @@ pub type Parser {
   hazards: Map<Text, Hazard> = Map(),
   has_events: Bool = false,
   conditions_on: Set<Condition> = Set(),
-  sends: Map<Route, Size> = Map(),
-  receives: Map<Route, Size> = Map(),
+  entries: List<Entry> = [],  // In the file's order.
 }
   claim @watched_count <= @scripts.size
   claim every _, condition in @conditions { condition.controller < @scripts.size }
@@ -112,24 +111,7 @@ pub type Parser {
     hazard.conditions.size >= 1
       and every condition in hazard.conditions { condition.controller < @scripts.size }
   }
-  claim @has_events or every script in @scripts { script.events.is_empty() }
-  claim every number, script in @scripts { script.has_sound_messages(number) }
-  claim every script in @scripts {
-    every event in script.events {
-      match event.action {
-        :on(_) | :off(_) => true
-        :send(message) => is_counted(message, @sends)
-        :receive(message) => is_counted(message, @receives)
-      }
-    }
-  }
-
-spec fn is_counted(message: Message, counts: Map<Route, Size>) -> Bool {
-  route = Route { label: message.label, from: message.from, to: message.to }
-  counts.get(route) is some(count) and message.repeat < count
-}
-
-data Route { label: Text, from: Size, to: Size }
+  claim every script in @scripts { script.events.is_empty() }
 
 pub fn Parser.new() -> Parser { Parser {} }
 
@@ -149,7 +131,7 @@ pub fn Parser.finish(take self) -> Description {
     hazards.push(Hazard { name: "all", conditions: @conditions.values() })
   }
 
-  Description { cell: Cell { scripts: @scripts }, hazards, has_hazard_lines }
+  Description { cell: match_messages(@scripts, @entries), hazards, has_hazard_lines }
 }
 
 // An editor may begin a new line at any of these, so a comment would hide what looks like an event.
@@ -248,17 +230,11 @@ fn Parser.add_event(edit self, name: Str, words: [Str]) {
   number = @number_of(name)
   if @scripts[number].has_end { fail Mistake.after_end }
 
-  action: Action = match words {
+  action: Written = match words {
     ["on", ..] => @switch(number, words[1..], true)
     ["off", ..] => @switch(number, words[1..], false)
-    ["send", label, "to", peer] => {
-      route = Route { label, from: number, to: @number_of(peer) }
-      :send(next_message(edit @sends, route))
-    }
-    ["receive", label, "from", peer] => {
-      route = Route { label, from: @number_of(peer), to: number }
-      :receive(next_message(edit @receives, route))
-    }
+    ["send", label, "to", peer] => :send(label, @peer_of(number, peer))
+    ["receive", label, "from", peer] => :receive(label, @peer_of(number, peer))
     ["end"] => {
       @scripts[number].has_end = true
       return
@@ -266,18 +242,24 @@ fn Parser.add_event(edit self, name: Str, words: [Str]) {
     else => fail Mistake.bad_event
   }
 
-  @scripts[number].events.push(Event { action, line: @line })
+  @entries.push(Entry { controller: number, action, line: @line })
 }
 
 fn Parser.number_of(self, name: Str) -> Size {
   @numbers.get(name) else fail Mistake.unknown_controller
 }
 
+fn Parser.peer_of(self, controller: Size, name: Str) -> Size {
+  peer = @number_of(name)
+  if peer == controller { fail Mistake.message_to_self }
+  peer
+}
+
 fn Parser.condition_of(self, controller: Size, words: [Str]) -> Condition {
   @conditions.get((controller, words.join(" "))) else fail Mistake.unknown_condition
 }
 
-fn Parser.switch(edit self, controller: Size, words: [Str], is_on: Bool) -> Action {
+fn Parser.switch(edit self, controller: Size, words: [Str], is_on: Bool) -> Written {
   condition = match (@scripts[controller].conditions.size, words.size) {
     (0, _) => fail Mistake.relay_has_condition
     (1, 0) => Condition { controller, number: 0 }
@@ -291,11 +273,4 @@ fn Parser.switch(edit self, controller: Size, words: [Str], is_on: Bool) -> Acti
 
   if is_on { _ = @conditions_on.add(condition) } else { _ = @conditions_on.swap_remove(condition) }
   if is_on { :on(condition.number) } else { :off(condition.number) }
-}
-
-fn next_message(edit counts: Map<Route, Size>, route: Route) -> Message {
-  if route.from == route.to { fail Mistake.message_to_self }
-  edit count = counts.get_or_insert(route, 0)
-  count += 1
-  Message { label: route.label, from: route.from, to: route.to, repeat: count - 1 }
 }

@@ -171,6 +171,7 @@ expect mistake_in("relay b\nwatch a x\nb: on") == (3, :relay_has_condition)
 expect mistake_in("watch a x\na: on\na: on") == (3, :already_on)
 expect mistake_in("watch a x\na: on\na: off\na: off") == (4, :already_off)
 expect mistake_in("watch a x\na: send go to a") == (2, :message_to_self)
+expect mistake_in("watch a x\na: receive go from a\na: jump") == (2, :message_to_self)
 expect mistake_in("watch a x\na: end\na: on") == (3, :after_end)
 
 const watches = "watch a x\nwatch a y z\nrelay b\n"
