@@ -69,7 +69,7 @@ pub table Mistake     | message: Str {
   odd_line_break      | "this has a line break that isn't LF or CR LF"
   bad_line            | "expected `watch NAME CONDITION`, `relay NAME`, `hazard NAME: ...` or `NAME: EVENT`"
   bad_hazard          | "expected `hazard NAME: CONTROLLER CONDITION`, with commas between conditions"
-  bad_event           | "expected on, off, end, `send LABEL to NAME` or `receive LABEL from NAME`"
+  bad_event           | "expected on, off, end, `send LABEL to NAME` or `receive LABEL [from NAME]`"
   bad_name            | "a name can't contain `:` or `=`"
   declared_twice      | "this controller is already declared"
   declared_late       | "controllers have to be declared before the first event"
@@ -88,6 +88,8 @@ pub table Mistake     | message: Str {
   already_on          | "the condition is already on"
   already_off         | "the condition is already off"
   message_to_self     | "a message has to be between two different controllers"
+  no_sender           | "can't work out the sender, as no line sends this label to this controller"
+  several_senders     | "can't work out the sender, as several controllers send this label to this one"
   after_end           | "this controller's history has already ended"
 }
 
@@ -235,6 +237,7 @@ fn Parser.add_event(edit self, name: Str, words: [Str]) {
     ["off", ..] => @switch(number, words[1..], false)
     ["send", label, "to", peer] => :send(label, @peer_of(number, peer))
     ["receive", label, "from", peer] => :receive(label, @peer_of(number, peer))
+    ["receive", label] => :receive(label, none)
     ["end"] => {
       @scripts[number].has_end = true
       return

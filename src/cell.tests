@@ -205,3 +205,28 @@ test "a file without hazard lines may still use a comma, or the word hazard, in 
   description = parse("watch hazard lit, blinking\nhazard: on\nhazard: off lit, blinking")
   expect description.cell.scripts[0].events.size == 2 and not description.has_hazard_lines
 }
+
+const trio = "watch a x\nrelay b\nrelay c\n"
+
+expect mistake_in(trio + "a: receive") == (4, :bad_event)
+expect mistake_in(trio + "b: send go to a\na: receive go from") == (5, :bad_event)
+expect mistake_in(trio + "b: send go to a\na: receive from b") == (5, :bad_event)
+expect mistake_in(trio + "b: send from to a\na: receive from") is none
+expect mistake_in(trio + "b: send go to a\na: end\na: receive go") == (6, :after_end)
+expect mistake_in(trio + "a: receive go\na: send go to a") == (5, :message_to_self)
+expect mistake_in(trio + "a: receive go\na: send go to b") == (4, :no_sender)
+expect mistake_in(trio + "a: receive go from b\na: receive go") == (5, :no_sender)
+expect mistake_in(trio + "c: receive go\na: receive go") == (4, :no_sender)
+
+const two_senders = trio + "b: send go to a\nc: send go to a\n"
+
+expect mistake_in(two_senders + "a: receive go from c\na: receive go from b") is none
+expect mistake_in(two_senders + "a: receive go from c\na: receive go") == (7, :several_senders)
+expect mistake_in(two_senders + "b: send go to a\na: receive go") == (7, :several_senders)
+expect mistake_in(two_senders + "a: receive go\nb: receive go") == (6, :several_senders)
+expect mistake_in(two_senders + "b: receive go\na: receive go") == (6, :no_sender)
+
+test "a receive from a controller that never sends the label doesn't affect a short one" {
+  start = trio + "b: send go to a\na: receive go from c\n"
+  expect parse(start + "a: receive go") == parse(start + "a: receive go from b")
+}
