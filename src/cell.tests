@@ -1,6 +1,6 @@
 import random
 import ./helpers { hazard_of, parse }
-import ./model { Step, Story, random_story }
+import ./model { Step, Story, random_story, with_senders_typed_in }
 
 test "watched controllers come before relays, however they're declared" {
   description = parse("relay plc\nwatch clamp  wide open # a comment\n\nwatch arm moving\nplc: end")
@@ -229,4 +229,29 @@ expect mistake_in(two_senders + "b: receive go\na: receive go") == (6, :no_sende
 test "a receive from a controller that never sends the label doesn't affect a short one" {
   start = trio + "b: send go to a\na: receive go from c\n"
   expect parse(start + "a: receive go") == parse(start + "a: receive go from b")
+}
+
+// Any sends and receives at all, so that a label often has no sender, or several, or too few sends.
+test "short receives are read as if their senders were typed in, or the first is refused" (
+  seed: Int,
+) {
+  var rng = random.new(seed), lines: List<Text> = ["relay c0", "watch c1 x", "relay c2"]
+  for _ in 0..rng.between(1, 12) {
+    actor = rng.below(3)
+    peer = (actor + rng.between(1, 2)) % 3
+    label = if rng.chance(0.8) { "go" } else { "stop" }
+    lines.push(match rng.below(4) {
+      0 => "c{actor}: receive {label}"
+      1 => "c{actor}: receive {label} from c{peer}"
+      else => "c{actor}: send {label} to c{peer}"
+    })
+  }
+
+  typed = with_senders_typed_in(lines) catch e {
+    mistake: Mistake = if e.sender_count == 0 { :no_sender } else { :several_senders }
+    expect mistake_in(lines.join("\n")) == (e.line, mistake)
+    return
+  }
+
+  expect parse(lines.join("\n")) == parse(typed)
 }

@@ -1,7 +1,7 @@
 // These tests run the real main on a simulated machine.
 import random
 import server/scenarios { CommandResult, run_command }
-import ./model { Story, Watch, earliest, random_story }
+import ./model { Story, Watch, earliest, random_story, with_senders_typed_in, with_short_receives }
 
 const safe: Str = embed "../examples/safe.cell"
 const hasty: Str = embed "../examples/hasty.cell"
@@ -736,6 +736,13 @@ fn random_trial(edit rng: random.Rng) -> Trial {
   Trial { story, cuts, unplugged: if rng.chance(0.2) { rng.below(count) } else { none } }
 }
 
+fn Trial.options(self, edit rng: random.Rng) -> Text {
+  var options = "--seed {rng.below(1000)} --loss {rng.below(4) * 30}"
+  for number, cut in @cuts { options.add(" --cut c{number}={cut}") }
+  if @unplugged is some(number) { options.add(" --unplug c{number}") }
+  options
+}
+
 // What the model says of one hazard, without knowing of any other, and without line numbers.
 fn Trial.verdict(self, watches: [Watch]) -> Text {
   is_severed = watches.any(watch => watch.controller == @unplugged)
@@ -762,9 +769,7 @@ test "each hazard gets the model's verdict, whichever others are declared or che
     with scenarios {
   var rng = random.new(seed)
   trial = random_trial(edit rng)
-  var options = "--seed {rng.below(1000)} --loss {rng.below(4) * 30}"
-  for number, cut in trial.cuts { options.add(" --cut c{number}={cut}") }
-  if trial.unplugged is some(number) { options.add(" --unplug c{number}") }
+  var options = trial.options(edit rng)
 
   var hazard_lines = "", expected = List<Text>(), watches = copy trial.story.watches
   checks_all = rng.chance(0.5)
@@ -800,5 +805,26 @@ test "each hazard gets the model's verdict, whichever others are declared or che
     expect full.stdout.cut_text("\nHazard ").0 == brief.stdout
     expect full.stdout.count("\nHazard ") == expected.size
     expect brief.exit_code == code and full.exit_code == code
+  })
+}
+
+test "short receives get the output that they would with their senders typed in" (seed: Int)
+    with scenarios {
+  var rng = random.new(seed)
+  trial = random_trial(edit rng)
+  options = trial.options(edit rng) + if rng.chance(0.3) { " --brief" } else { " --trace" }
+  text = if rng.chance(0.5) { trial.story.with_one_label().text() } else { trial.story.text() }
+  var lines = with_short_receives(text.lines(), edit rng)
+  lines.retain(line => not (line.contains(" send ") and rng.chance(0.05)))
+
+  with_tool(() => {
+    ran = run_command("- {options}", input: lines.join("\n"))
+    typed = with_senders_typed_in(lines) catch e {
+      expect ran.exit_code == 2 and ran.stdout == ""
+      expect ran.stderr.starts_with("overlap: line {e.line}: can't work out the sender")
+      return
+    }
+
+    expect ran == run_command("- {options}", input: typed) and ran.exit_code != 2
   })
 }

@@ -208,3 +208,28 @@ pub fn earliest(overlaps: Set<List<Size>>) -> List<Size>? {
 
   least
 }
+
+// Leaves out the sender of about half of the receives.
+pub fn with_short_receives(lines: [Str], edit rng: random.Rng) -> List<Text> {
+  lines.map(line => copy if rng.chance(0.5) { line.cut_text(" from ").0 } else { line })
+}
+
+pub data UnknownSender { line: Int, sender_count: Size }
+
+// Does what an engineer would by hand, and looks up each short receive's sender in the send lines.
+pub fn with_senders_typed_in(lines: [Text]) -> Text {
+  var text = ""
+  for at, line in lines {
+    text.add(line)
+    if line.words().list() is [receiver, "receive", label] {
+      ending = ": send {label} to {receiver.trim_suffix(":")}"
+      senders = Set.of(lines.filter_map(each => each.strip_suffix(ending))).keys()
+      [sender] = senders else fail UnknownSender { line: at + 1, sender_count: senders.size }
+      text.add(" from {sender}")
+    }
+
+    text.add("\n")
+  }
+
+  text
+}

@@ -37,6 +37,18 @@ one_controller() {
   }'
 }
 
+# Prints a million events, with a label for each message, and every receive before the first send.
+many_labels() {
+  awk 'BEGIN {
+    print "watch arm moving\nwatch clamp open\nclamp: on\nclamp: off"
+    for (n = 0; n < 500000; n++) print "arm: receive part" n " from clamp"
+    for (n = 0; n < 500000; n++) print "clamp: send part" n " to arm"
+    print "arm: on\narm: end\nclamp: end"
+  }'
+}
+
+without_senders() { sed 's/ from .*//'; }
+
 # Runs the program on standard input, and checks its exit code and how many lines have some text.
 # A fourth argument is an option.
 expect() {
@@ -56,3 +68,6 @@ ring 300 20 17 | expect 1 300 'moving #17 '
 ring 10 25000 | with_hazards 10 | expect 0 10 ': ALL CLEAR' --brief
 ring 3 100000 99999 | with_hazards 3 | expect 1 10 'moving #99999 ' --brief
 one_controller | expect 0 499999 'began, on the same controller.'
+ring 3 100000 | without_senders | expect 0 199999 'ended before'
+ring 300 20 17 | without_senders | expect 1 300 'moving #17 '
+many_labels | without_senders | expect 0 1 'clamp -> arm: part0 (sent at line 500005,'
