@@ -10,7 +10,7 @@
 //     clamp: end
 //     plc: receive closed from clamp
 //     plc: end
-part matching, states, proofs/states
+part matching, states, proofs/matching, proofs/states
 
 // If a label is used again between two controllers, the nth receive takes the nth send.
 pub data Message { label: Text, from: Size, to: Size, repeat: Size }
@@ -114,6 +114,7 @@ pub type Parser {
       and every condition in hazard.conditions { condition.controller < @scripts.size }
   }
   claim every script in @scripts { script.events.is_empty() }
+  claim every entry in @entries { entry.controller < @scripts.size }
 
 pub fn Parser.new() -> Parser { Parser {} }
 
