@@ -73,13 +73,26 @@ controller's own events matters. Names and labels are single words, a condition 
 | `clamp: on`, `clamp: off` | The same, if the controller has only one condition. |
 | `clamp: send closed to plc` | It sends a message, and carries on without waiting. |
 | `plc: receive closed from clamp` | It waits for the next message with that label and sender. |
+| `plc: receive closed` | The same, if only one controller sends `closed` to `plc`. |
 | `clamp: end` | Its history is complete. Without this line, the rest counts as missing. |
+
+A short receive, with no `from`, gets its sender from the `send` lines, wherever they are in the
+file and whatever `--cut` loses. It's then just as if you had typed the sender in, so the two forms
+can be mixed. If no controller sends that label to the receiver, or several do, the command exits
+with 2 and names the first such line. Give that one its `from`.
 
 ## What's proved, and what's tested
 The claims speak of a cell's events and messages, and not of its clocks. They consider every state
 in which no controller has received a message that hasn't been sent. One interval *must end before*
 another begins if it has ended in every such state where the other has begun. src/states.stet has
 the definitions.
+
+Proved of matching sends and receives, once each line's words have been read:
+- **A short receive waits for the right message.** It has the receive's label, is addressed to its
+  controller, and is from the only controller with a line that sends that label there. No two
+  receives, short or long, wait for the same message.
+- **A sender is never guessed.** Matching fails just if a short receive has no such controller, or
+  several, and it names the first such line.
 
 Proved of each hazard's run, for any cell that has been read, with any number of conditions on a
 controller, any cuts, any order of events, and however the monitors' packets are lost, repeated or
@@ -123,6 +136,7 @@ Only tested, mostly on thousands of random cells, against a model that visits ev
 cell could be in and has no vector clocks:
 - That a file is read as it was written, with the nth receive of a label taking its nth send, and
   that the options set the faults and cuts that they name.
+- That a file with short receives prints just what it would with their senders typed in.
 - That a run ends, even at 99% loss, and exits with the code for its verdicts, or 2 for an error.
 - That an overlap's pauses can be reached, even in a cell that deadlocks later.
 - That with history missing, an overlap that the records already show is reported.
