@@ -82,27 +82,32 @@ can be mixed. If no controller sends that label to the receiver, or several do, 
 with 2 and names the first such line. Give that one its `from`.
 
 ## What's proved, and what's tested
-The claims speak of a cell's events and messages, and not of its clocks. They consider every state
-in which no controller has received a message that hasn't been sent. One interval *must end before*
-another begins if it has ended in every such state where the other has begun. src/states.stet has
-the definitions.
+The proofs are about the events and messages in the file. A *state* says how far each controller has
+got, and they consider every state in which no controller has received a message that hasn't been
+sent. An *interval* runs from a condition's `on` to its `off`. One interval *must end before*
+another begins if it has ended in every state where the other has begun. src/states.stet has the
+definitions.
 
-Proved of matching sends and receives, once each line's words have been read:
-- **A short receive waits for the right message.** It has the receive's label, is addressed to its
-  controller, and is from the only controller with a line that sends that label there. No two
-  receives, short or long, wait for the same message.
-- **A sender is never guessed.** Matching fails just if a short receive has no such controller, or
-  several, and it names the first such line.
+Proved of matching sends and receives:
+- **A short receive waits for a message that's meant for it.** The message has the receive's label,
+  is addressed to its controller, and is from the only controller with a line that sends that label
+  there. No two receives, short or long, wait for the same message. If a label is sent several
+  times, which of those sends a receive takes is only tested.
+- **A short receive is refused unless the file shows exactly one sender.** The first such line is the
+  one that's named, and matching refuses nothing else.
+
+Only the `send` lines that are in the file count. If a log has lost the real sender's line, and
+another controller sends the same label to that receiver, a short receive takes the other's message.
+That can give an overlap that the whole log would rule out.
 
 Proved of each hazard's run, for any cell that has been read, with any number of conditions on a
 controller, any cuts, any order of events, and however the monitors' packets are lost, repeated or
 delayed:
 - **An overlap fits the messages, and is the earliest.** None of its intervals must end before
   another begins, and no overlap has an earlier interval of any condition. All of its conditions
-  hold at the pauses that are found for it. That stays true whatever was in the part of a history
-  that was cut.
-- **An all clear is safe.** There's no state in which all of its conditions hold, every history has
-  an `end`, and every monitor has heard it. No monitor hears anything past its cut.
+  hold at the places where the controllers are to pause. That stays true whatever `--cut` loses.
+- **An all clear is safe.** There's no state in which all of its conditions hold. It's only given
+  once every monitor has heard its controller's `end`, and no monitor hears anything past its cut.
 - **Other hazards can't change an answer.** Any two runs that decide a hazard agree on whether it's
   all clear, and on its earliest overlap.
 - **The exit code agrees.** If it's 0, every checked hazard is safe and the cell has every `end`. If
@@ -111,21 +116,22 @@ delayed:
   others. Each monitor's intervals are its own controller's.
 - **The hazard always has exactly one token,** and the outcome is read from the monitor that has it.
   A repeated token changes nothing.
-- **The token can't go round for ever.** Not counting resends, it never makes more passes than its
-  conditions' controllers have events, counted once for each condition, plus one for each condition,
-  one for each controller and one more.
+- **The token can't go round for ever.** Not counting resends, it makes at most one pass for each
+  event of each condition's controller, plus one for each condition, one for each controller and one
+  more.
 - **A run that ends has a verdict, or a cause for having none.** Either the token is at a monitor
   whose history is incomplete, or its next link is unplugged or loses everything. A history is only
   incomplete if it was cut, has no `end`, or stops at a message that was never sent.
-- **An all clear's reasons are true.** Each discarded interval must end before its named successor
-  begins. If they're on different controllers, its messages are in the cell, and form a chain: the
-  first is sent after that end, each next one is sent by the last one's receiver after it arrived,
-  and the last is received before that beginning.
+- **An all clear's reasons are true.** Where it says that one interval ended before another began,
+  that must be so. If they're on different controllers, the messages that it gives are in the cell,
+  and form a chain. The first is sent after that end, each receiver sends the next one only after
+  receiving its own, and the last is received before that beginning.
 
 The proofs stop there. They don't say that a run ends, since that takes a resend getting through by
 chance, or that it never panics or runs out of memory. Nor do they cover reading or printing text.
-Their states also include those beyond a deadlock, where controllers each wait for the other. That
-takes nothing from an all clear, but it leaves unproved that an overlap can be reached.
+They also count states that a deadlock, where controllers wait for each other, would keep the cell
+from reaching. That can't make an all clear wrong, but that the cell can really reach an overlap is
+only tested.
 
 Checked as it runs, by stopping the program, which no file should be able to cause:
 - An all clear's reasons rule out every combination. That's checked before each is printed. The
