@@ -828,3 +828,29 @@ test "short receives get the output that they would with their senders typed in"
     expect ran == run_command("- {options}", input: typed) and ran.exit_code != 2
   })
 }
+
+const two_cycles = """
+  watch a x
+  watch b y
+  a: on
+  a: off
+  a: send go to b
+  # cycle 2
+  a: on
+  a: off
+  a: end
+  b: receive go
+  b: on
+  b: end
+  """
+
+test "damage that begins in a comment can't erase the events after it" with scenarios {
+  (before, some(after)) = two_cycles.cut_text("cycle 2\na: on\na: off") else panic("it's there")
+  damaged = concat([before, List.filled(20, each(u8(0), u8(255))), after])
+  with_tool(() => {
+    expect run_command("- --brief", input: two_cycles).exit_code == 1
+    scenarios.write_file("damaged", damaged)
+    expect run_command("damaged --brief")
+      == refusal("line 6: this has a zero byte or a byte of 255, so damage may have erased events")
+  })
+}
