@@ -119,6 +119,10 @@ pub type Parser {
 pub fn Parser.new() -> Parser { Parser {} }
 
 pub fn Parser.add_line(edit self, bytes: [u8]) {
+  claim if succeeds {
+    every byte in bytes { 0 < byte < 255 }
+  }
+
   @line += 1
   @read(bytes) catch mistake { fail InvalidLine { line: @line, mistake } }
 }

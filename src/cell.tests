@@ -138,6 +138,21 @@ test "no comment or line ending changes what a file says, unless it's refused" (
   expect description == parse(text)
 }
 
+test "a file with any stretch of it blanked out is refused where that begins" (seed: Int) {
+  var rng = random.new(seed), file = List<u8>()
+  for line in random_story(edit rng).text().lines() {
+    if rng.chance(0.2) { file.extend("# the next cycle\n") }
+    file.extend(concat([line, comments[rng.below(comments.size)], "\n"]))
+  }
+
+  start = rng.below(file.size)
+  end = min(start + rng.between(1, if rng.chance(0.5) { 3 } else { 100 }), file.size)
+  blank = each(u8(0), u8(255))
+  for at in start..end { file[at] = blank }
+
+  expect mistake_in(file)?.0 == file[..start].count(byte => byte == '\n') + 1
+}
+
 fn mistake_in(text: [u8]) -> (Int, Mistake)? {
   _ = parse(text) catch e { return (e.line, e.mistake) }
   none

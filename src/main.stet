@@ -40,6 +40,9 @@ fn exit_code(findings: [Finding]) -> u8 {
 }
 
 fn read_description(file: cli.FileOrDash) -> Description {
+  // One refused line refuses the whole file.
+  claim if succeeds { Parser.add_line never failed }
+
   var parser = Parser.new()
   io.reader_or_stdin(file.path()).each_line(line => parser.add_line(line))
   parser.finish()
