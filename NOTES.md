@@ -24,7 +24,8 @@ The first six hold for each hazard, even if several of its conditions are on one
 9. A short receive, which has no `from`, only ever takes a message that has its label and was sent
    to its controller. No message is taken twice.
 10. A file with short receives gets just what it would with their senders typed in.
-11. Every file that was accepted before there were short receives prints what it did then.
+11. A file with a zero byte or a byte of 255 never gets a verdict.
+12. Every other file that was accepted before there were short receives prints what it did then.
 
 ## Other rules
 - An overlap that the records already show is reported, even if history is missing. An all clear

@@ -76,6 +76,9 @@ controller's own events matters. Names and labels are single words, a condition 
 | `plc: receive closed` | The same, if only one controller sends `closed` to `plc`. |
 | `clamp: end` | Its history is complete. Without this line, the rest counts as missing. |
 
+A comment needn't be UTF-8. But a zero byte or a byte of 255 is refused even there, since a power cut
+can leave a run of them in place of events. The command then exits with 2 and names the line.
+
 A short receive, with no `from`, gets its sender from the `send` lines, wherever they are in the
 file and whatever `--cut` loses. It's then just as if you had typed the sender in, so the two forms
 can be mixed. If no controller sends that label to the receiver, or several do, the command exits

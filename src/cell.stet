@@ -67,6 +67,7 @@ pub type Description {
 pub table Mistake     | message: Str {
   not_text            | "this isn't UTF-8 text, or has a control character"
   odd_line_break      | "this has a line break that isn't LF or CR LF"
+  damaged             | "this has a zero byte or a byte of 255, so damage may have erased events"
   bad_line            | "expected `watch NAME CONDITION`, `relay NAME`, `hazard NAME: ...` or `NAME: EVENT`"
   bad_hazard          | "expected `hazard NAME: CONTROLLER CONDITION`, with commas between conditions"
   bad_event           | "expected on, off, end, `send LABEL to NAME` or `receive LABEL [from NAME]`"
@@ -152,6 +153,9 @@ fn Parser.read(edit self, bytes: [u8]) {
 
   // Names and labels are printed again, and mustn't be able to redraw the verdict.
   if words.any(word => word.chars.any(c => c.is_unsafe_to_print())) { fail Mistake.not_text }
+
+  // A power cut can leave a run of either, and in a comment that would hide the lines it replaced.
+  if bytes.has(0) or bytes.has(255) { fail Mistake.damaged }
 
   match words {
     [] => {}

@@ -164,6 +164,9 @@ expect mistake_in([0xff]) == (1, :not_text)
 expect mistake_in("watch a \u{1b}[2J") == (1, :not_text)
 expect mistake_in([0xff, 0xfe, '\r', 0, '\n', 0]) == (1, :not_text)  // UTF-16, with CR LF.
 expect mistake_in("watch a x\rwatch b x") == (1, :odd_line_break)
+expect mistake_in("watch a x # \u{0}") == (1, :damaged)
+expect mistake_in(concat(["watch a x\n#", [0xff]])) == (2, :damaged)
+expect mistake_in(concat(["watch a x\n#", [0x01, 0xfe]])) is none
 expect mistake_in("watch a") == (1, :bad_line)
 expect mistake_in("watch a x\na on") == (2, :bad_line)
 expect mistake_in("watch a x\na: send go") == (2, :bad_event)
