@@ -854,3 +854,61 @@ test "damage that begins in a comment can't erase the events after it" with scen
       == refusal("line 6: this has a zero byte or a byte of 255, so damage may have erased events")
   })
 }
+
+const comment_advice =
+  "to write a comment, begin the line with `#`, or put a space before and after the first `#`"
+
+test "a `#` in a label doesn't cut off the receive's sender" with scenarios {
+  input = """
+    watch a x
+    watch b y
+    relay c
+    a: on
+    a: off
+    a: send go to b
+    a: end
+    b: receive go#2 from c
+    b: on
+    b: end
+    c: end
+    """
+  with_tool(() => {
+    expect run_command("- --brief", input: input) == refusal("line 8: {comment_advice}")
+  })
+}
+
+test "a `#` in a condition doesn't cut off the rest of its hazard" with scenarios {
+  input = """
+    watch door open
+    watch arm axis
+    hazard h: arm axis #1 moving, door open
+    arm: on
+    arm: off
+    arm: send parked to door
+    arm: end
+    door: receive parked from arm
+    door: on
+    door: end
+    """
+  with_tool(() => {
+    expect run_command("- --brief", input: input) == refusal("line 3: {comment_advice}")
+  })
+}
+
+test "a comment may fill its line, or follow a `#` that stands alone" with scenarios {
+  input = """
+    #cell #4
+    watch a x # axis #1
+    watch b y\t#\tdoor
+    a: on #
+    a: off
+      #a: on
+    a: send go to b
+    a: end
+    b: receive go from a # or go#2
+    b: on
+    b: end
+    """
+  file = each("", "\u{feff}") + input.replace("\n", each("\n", "\r\n"))
+  with_tool(() => expect run_command("- --brief", input: file) == printed(0, "all: ALL CLEAR"))
+}
