@@ -119,10 +119,21 @@ pub type Parser {
 
 pub fn Parser.new() -> Parser { Parser {} }
 
+// Whether a line's first `#` neither begins it nor stands alone, and so may not be meant as a
+// comment.
+spec fn has_misplaced_hash(line: [u8]) -> Bool {
+  at = line.find('#') else return false
+  begins_line = every before in 0..at { line[before] is ' ' | '\t' }
+  ends_line = every after in at + 1..line.size { line[after] == '\r' }
+  not begins_line and not (line[at - 1] is ' ' | '\t' and (ends_line or line[at + 1] is ' ' | '\t'))
+}
+
 pub fn Parser.add_line(edit self, bytes: [u8]) {
   claim if succeeds {
     every byte in bytes { 0 < byte < 255 }
   }
+
+  claim if succeeds { not has_misplaced_hash(bytes) }
 
   @line += 1
   @read(bytes) catch mistake { fail InvalidLine { line: @line, mistake } }

@@ -1,6 +1,6 @@
 import random
 import ./helpers { hazard_of, parse }
-import ./model { Step, Story, random_story, with_senders_typed_in }
+import ./model { Step, Story, random_story, with_senders_typed_in, with_short_receives }
 
 test "watched controllers come before relays, however they're declared" {
   description = parse("relay plc\nwatch clamp  wide open # a comment\n\nwatch arm moving\nplc: end")
@@ -151,6 +151,18 @@ test "a file with any stretch of it blanked out is refused where that begins" (s
   for at in start..end { file[at] = blank }
 
   expect mistake_in(file)?.0 == file[..start].count(byte => byte == '\n') + 1
+}
+
+test "a `#` that's put inside any line, touching a word, gets that line refused" (seed: Int) {
+  var rng = random.new(seed)
+  story = random_story(edit rng, rng.between(0, 3))
+  text = story.text("hazard h: {story.watches.map(watch => watch.text()).join(", ")}\n")
+  var lines = with_short_receives(text.lines(), edit rng)
+  at = rng.below(lines.size)
+  position = rng.between(1, lines[at].size)
+  lines[at].insert(position, each("#", "#2", " #2", "##", " ## "))
+
+  expect mistake_in(lines.join("\n"))?.0 == at + 1
 }
 
 fn mistake_in(text: [u8]) -> (Int, Mistake)? {
