@@ -24,7 +24,7 @@ The first six hold for each hazard, even if several of its conditions are on one
 9. A short receive, which has no `from`, only ever takes a message that has its label and was sent
    to its controller. No message is taken twice.
 10. A file with short receives gets just what it would with their senders typed in.
-11. A file with a zero byte or a byte of 255 never gets a verdict.
+11. A file with a zero byte, a byte of 255 or a misplaced `#` never gets a verdict.
 12. Every other file that was accepted before there were short receives prints what it did then.
 
 ## Other rules
@@ -45,7 +45,8 @@ The first six hold for each hazard, even if several of its conditions are on one
 - `--trace` prints one hazard's packets after another's, all before the summary or the report. It
   does so with `--brief` too.
 - A line ends with LF or CR LF. Any other line break inside a line, such as a lone CR, is an error.
-  That goes for a comment too, where it could hide an event.
+  That goes for a comment too, where it could hide an event. Extra CRs at the very end of a line
+  count as part of its ending, so a `#` may come just before them.
 - Only the monitors' packets are lost or duplicated. Controllers' messages are delayed and may
   overtake each other, and a controller's records reach its monitor late but in order.
 - A controller that waits for a message that's never sent stops there, as in a deadlock or after a

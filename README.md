@@ -61,8 +61,7 @@ else 0. An error exits with 2.
 
 ## Describing a cell
 Declare the controllers and any hazards, and then list the events. Only the order of one
-controller's own events matters. Names and labels are single words, a condition may be several, and
-`#` begins a comment.
+controller's own events matters. Names and labels are single words, and a condition may be several.
 
 | Line | Meaning |
 |-|-|
@@ -76,8 +75,12 @@ controller's own events matters. Names and labels are single words, a condition 
 | `plc: receive closed` | The same, if only one controller sends `closed` to `plc`. |
 | `clamp: end` | Its history is complete. Without this line, the rest counts as missing. |
 
+A line that begins with `#`, after any spaces or tabs, is a comment. So is the rest of any other line
+from its first `#`, which needs a space or tab before it, and one of those or the line's end after
+it. So `a: on # axis #1` is fine, but `receive go#2` and `axis #1 moving` are refused.
+
 A comment needn't be UTF-8. But a zero byte or a byte of 255 is refused even there, since a power cut
-can leave a run of them in place of events. The command then exits with 2 and names the line.
+can leave a run of them in place of events. A refused line is named, and the command exits with 2.
 
 A short receive, with no `from`, gets its sender from the `send` lines, wherever they are in the
 file and whatever `--cut` loses. It's then just as if you had typed the sender in, so the two forms

@@ -68,6 +68,7 @@ pub table Mistake     | message: Str {
   not_text            | "this isn't UTF-8 text, or has a control character"
   odd_line_break      | "this has a line break that isn't LF or CR LF"
   damaged             | "this has a zero byte or a byte of 255, so damage may have erased events"
+  misplaced_hash      | "a word can't contain `#`; for a comment, begin the line with `#` or put a space on each side of it"
   bad_line            | "expected `watch NAME CONDITION`, `relay NAME`, `hazard NAME: ...` or `NAME: EVENT`"
   bad_hazard          | "expected `hazard NAME: CONTROLLER CONDITION`, with commas between conditions"
   bad_event           | "expected on, off, end, `send LABEL to NAME` or `receive LABEL [from NAME]`"
@@ -134,6 +135,7 @@ pub fn Parser.add_line(edit self, bytes: [u8]) {
   }
 
   claim if succeeds { not has_misplaced_hash(bytes) }
+  claim if fails InvalidLine { mistake: :misplaced_hash, .. } { has_misplaced_hash(bytes) }
 
   @line += 1
   @read(bytes) catch mistake { fail InvalidLine { line: @line, mistake } }
@@ -167,6 +169,7 @@ fn Parser.read(edit self, bytes: [u8]) {
 
   // A power cut can leave a run of either, and in a comment that would hide the lines it replaced.
   if bytes.has(0) or bytes.has(255) { fail Mistake.damaged }
+  check_hash(bytes)
 
   match words {
     [] => {}
@@ -177,6 +180,20 @@ fn Parser.read(edit self, bytes: [u8]) {
       name = first.strip_suffix(":") else fail Mistake.bad_line
       @add_event(name, words[1..])
     }
+  }
+}
+
+const blanks = ascii_set(" \t")
+
+// A `#` that touches a word may be part of it, as in `axis #1`. Taking it for a comment would often
+// leave a valid line that says something else.
+fn check_hash(line: [u8]) {
+  at = line.find('#') else return
+  if line.skip(0, blanks) == at { return }
+
+  is_last = line.skip(at + 1, "\r") == line.size
+  if not blanks.has(line[at - 1]) or not (is_last or blanks.has(line[at + 1])) {
+    fail Mistake.misplaced_hash
   }
 }
 

@@ -111,10 +111,10 @@ const odd_endings: List<Text> = ["\r", "\u{b}", "\u{c}", "\u{85}", "\u{2028}", "
 // The last is in Windows-1252, where 0x85 is an ellipsis.
 const comments: List<List<u8>> = [
   [],
-  concat(["#"]),
+  concat([" #"]),
   concat(["\t# c0: on "]),
   concat([" # Tür\u{2026}"]),
-  ['#', 'T', 0xfc, 'r', 0x85],
+  [' ', '#', ' ', 'T', 0xfc, 'r', 0x85],
 ]
 
 test "no comment or line ending changes what a file says, unless it's refused" (seed: Int) {
@@ -179,6 +179,14 @@ expect mistake_in("watch a x\rwatch b x") == (1, :odd_line_break)
 expect mistake_in("watch a x # \u{0}") == (1, :damaged)
 expect mistake_in(concat(["watch a x\n#", [0xff]])) == (2, :damaged)
 expect mistake_in(concat(["watch a x\n#", [0x01, 0xfe]])) is none
+
+expect mistake_in("watch a x{each("#", "# y", " #y", " #\u{c}", "\u{a0}# y")}")
+  == (1, :misplaced_hash)
+
+expect mistake_in("watch a x\u{c}# y") == (1, :odd_line_break)
+expect mistake_in("watch a x\nrelay b\na: send go#2 to b") == (3, :misplaced_hash)
+expect mistake_in("watch a x\n\u{c}#y") == (2, :misplaced_hash)
+expect mistake_in(concat(["watch a x\n \t##T", [0xfc], "r"])) is none
 expect mistake_in("watch a") == (1, :bad_line)
 expect mistake_in("watch a x\na on") == (2, :bad_line)
 expect mistake_in("watch a x\na: send go") == (2, :bad_event)

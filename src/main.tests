@@ -855,8 +855,7 @@ test "damage that begins in a comment can't erase the events after it" with scen
   })
 }
 
-const comment_advice =
-  "to write a comment, begin the line with `#`, or put a space before and after the first `#`"
+const comment_advice = "a word can't contain `#`; for a comment, begin the line with `#` or put a space on each side of it"
 
 test "a `#` in a label doesn't cut off the receive's sender" with scenarios {
   input = """
