@@ -911,3 +911,36 @@ test "a comment may fill its line, or follow a `#` that stands alone" with scena
   file = each("", "\u{feff}") + input.replace("\n", each("\n", "\r\n"))
   with_tool(() => expect run_command("- --brief", input: file) == printed(0, "all: ALL CLEAR"))
 }
+
+const mistyped_send = """
+  watch a x
+  watch b y
+  a: send Go to b
+  a: on
+  a: off
+  a: send go to b
+  a: end
+  b: receive go from a
+  b: on
+  b: end
+  """
+
+test "an all clear that rests on a mistyped send says that it was never received" with scenarios {
+  with_tool(() => {
+    expect run_command("-", input: mistyped_send.replace("Go", "go")).exit_code == 1
+    expect run_command("- --brief", input: mistyped_send) == printed(0, """
+      all: ALL CLEAR
+      Never received:
+        a -> b: Go (sent at line 3)
+      """)
+    expect run_command("- --loss 0 --duplicates 0", input: mistyped_send) == printed(0, """
+      ALL CLEAR: these can't all hold at once: a x, b y.
+        a x #1 (lines 4-5) ended before b y #1 (from line 9) began:
+          a -> b: go (sent at line 6, received at line 8)
+      There is no other interval of a x.
+      Token: 3 passes, 0 resends, 0 packets lost.
+      Never received:
+        a -> b: Go (sent at line 3)
+      """)
+  })
+}
