@@ -1,7 +1,9 @@
 // These tests run the real main on a simulated machine.
 import random
 import server/scenarios { CommandResult, run_command }
-import ./model { Story, Watch, earliest, random_story, with_senders_typed_in, with_short_receives }
+import ./model {
+  Story, Watch, earliest, never_received, random_story, with_senders_typed_in, with_short_receives,
+}
 
 const safe: Str = embed "../examples/safe.cell"
 const hasty: Str = embed "../examples/hasty.cell"
@@ -797,13 +799,16 @@ test "each hazard gets the model's verdict, whichever others are declared or che
   input = trial.story.text(hazard_lines)
   with_tool(() => {
     brief = run_command("- --brief {options}", input: input)
-    (summary, missing) = brief.stdout.cut_text("Missing history:\n")
+    unreceived = if verdicts.contains("ALL CLEAR") { never_received(input.lines()) } else { "" }
+    expect brief.stdout.ends_with(unreceived)
+    (summary, missing) = brief.stdout.trim_suffix(unreceived).cut_text("Missing history:\n")
     expect summary.lines().map(without_line_numbers) == expected
     expect (missing is not none) == trial.is_missing_history()
 
     full = run_command("- {options}", input: input)
     expect full.stdout.cut_text("\nHazard ").0 == brief.stdout
     expect full.stdout.count("\nHazard ") == expected.size
+    expect full.stdout.count("Never received:") == brief.stdout.count("Never received:")
     expect brief.exit_code == code and full.exit_code == code
   })
 }
@@ -942,5 +947,32 @@ test "an all clear that rests on a mistyped send says that it was never received
       Never received:
         a -> b: Go (sent at line 3)
       """)
+  })
+}
+
+// The controllers' lines are mixed, and there are few labels, so that most are sent several times.
+test "an all clear ends with just the messages that were never received" (seed: Int)
+    with scenarios {
+  var rng = random.new(seed), in_flight = List<Text>()
+  var text = "relay c0\nwatch c1 x\nwatch c1 y\nrelay c2\nc1: on x\nc1: off x\nc1: on y\n"
+  for _ in 0..rng.between(0, 30) {
+    if not in_flight.is_empty() and rng.chance(0.6) {
+      text.add(in_flight.swap_remove(rng.below(in_flight.size)))
+      continue
+    }
+
+    from = rng.below(3)
+    to = (from + rng.between(1, 2)) % 3
+    label = if rng.chance(0.7) { "go" } else { "Go" }
+    text.add("c{from}: send {label} to c{to}\n")
+    in_flight.push("c{to}: receive {label} from c{from}\n")
+  }
+
+  text.add("c0: end\nc1: end\nc2: end\n")
+  unreceived = never_received(text.lines())
+  with_tool(() => {
+    expect run_command("- --brief", input: text).stdout == "all: ALL CLEAR\n{unreceived}"
+    expect run_command("-", input: text).stdout.cut_text(" lost.\n").1 == unreceived
+    expect run_command("- --unplug c0", input: text).stdout.ends_with(" lost.\n")
   })
 }

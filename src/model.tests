@@ -233,3 +233,19 @@ pub fn with_senders_typed_in(lines: [Text]) -> Text {
 
   text
 }
+
+// Goes down a file whose receives all have their senders, and lists each send that's one more than
+// its receiver has receives for.
+pub fn never_received(lines: [Str]) -> Text {
+  var listed = ""
+  for at, line in lines {
+    [speaker, "send", label, "to", receiver] = line.words().list() else continue
+    sender = speaker.trim_suffix(":")
+    receives = lines.count(each => each == "{receiver}: receive {label} from {sender}")
+    if lines[..at].count(each => each == line) == receives {
+      listed.add("  {sender} -> {receiver}: {label} (sent at line {at + 1})\n")
+    }
+  }
+
+  if listed.is_empty() { "" } else { "Never received:\n{listed}" }
+}
