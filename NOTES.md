@@ -25,7 +25,8 @@ The first six hold for each hazard, even if several of its conditions are on one
    to its controller. No message is taken twice.
 10. A file with short receives gets just what it would with their senders typed in.
 11. A file with a zero byte, a byte of 255 or a misplaced `#` never gets a verdict.
-12. Every other file that was accepted before there were short receives prints what it did then.
+12. An all clear always tells me of any messages that were never received.
+13. Apart from that, every other file that an earlier version accepted prints and exits as it did.
 
 ## Other rules
 - An overlap that the records already show is reported, even if history is missing. An all clear
@@ -56,7 +57,9 @@ The first six hold for each hazard, even if several of its conditions are on one
   never reached, and another receive's `from` doesn't.
 - Senders are worked out once the whole file has been read, so any other mistake in it is reported
   first. Then the error names the first line in the file whose sender can't be worked out.
-- A message that's sent and never received is allowed, and orders nothing.
+- A message that's sent and never received is allowed, and orders nothing. `Never received:` covers
+  the whole file, even controllers that no checked hazard names. It's printed once, and doesn't
+  change the exit code.
 - A condition that's still on at `end` holds for ever. Without an `end`, it's trusted only as far as
   its controller's records go.
 - Monitors never give up resending. The simulation stops only if no try could get through, as with

@@ -59,6 +59,16 @@ those two. With `hazard` lines, each line of a trace begins with its hazard's na
 The command exits with 1 if any checked hazard has a possible overlap, else 3 if any is undecided,
 else 0. An error exits with 2.
 
+## When to doubt an all clear
+One mistyped `send` moves each receive of its label on to a later send, which can make an overlap
+look safe. So if a checked hazard is all clear and any message is never received, the summary ends
+with a warning. With no summary, it follows the report's `Token:` line.
+
+    Never received:
+      a -> b: Go (sent at line 3)
+
+Each sender, label and receiver gets one line, for its first unreceived send, in the file's order.
+
 ## Describing a cell
 Declare the controllers and any hazards, and then list the events. Only the order of one
 controller's own events matters. Names and labels are single words, and a condition may be several.

@@ -10,7 +10,7 @@
 //     clamp: end
 //     plc: receive closed from clamp
 //     plc: end
-part matching, states, proofs/matching, proofs/states
+part matching, states, unreceived, proofs/matching, proofs/states
 
 // If a label is used again between two controllers, the nth receive takes the nth send.
 pub data Message { label: Text, from: Size, to: Size, repeat: Size }

@@ -131,18 +131,23 @@ fn Options.simulate(self, description: Description, hazard: Hazard) -> Simulatio
   })
 }
 
-fn Options.print(self, findings: [Finding], has_hazard_lines: Bool) {
-  if @brief or has_hazard_lines {
-    io.write_stdout(
-      findings.map(finding => finding.summary_line).join("") + findings[0].summary_end
-    )
+fn Options.print(self, description: Description, findings: [Finding]) {
+  has_all_clear = findings.any(finding => finding.outcome is :decided(:all_clear(_)))
+  warning: Text = if has_all_clear { report.never_received(description.cell) } else { "" }
+
+  has_summary = @brief or description.has_hazard_lines
+  if has_summary {
+    lines = findings.map(finding => finding.summary_line).join("")
+    io.write_stdout(lines + findings[0].summary_end + warning)
   }
 
   for finding in findings {
     full_report = finding.full_report else continue
-    if has_hazard_lines { io.write_stdout("\nHazard {finding.name}:\n") }
+    if description.has_hazard_lines { io.write_stdout("\nHazard {finding.name}:\n") }
     io.write_stdout(full_report)
   }
+
+  if not has_summary { io.write_stdout(warning) }
 }
 
 fn run(options: Options) -> u8 {
@@ -166,7 +171,7 @@ fn run(options: Options) -> u8 {
 
   description = read_description(options.file)
   findings = options.check(description, options.chosen(description.hazards))
-  options.print(findings, description.has_hazard_lines)
+  options.print(description, findings)
   exit_code(findings)
 }
 

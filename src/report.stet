@@ -42,6 +42,18 @@ pub fn summary_end(cell: Cell, simulation: Simulation) -> Text {
   if lines.is_empty() { "" } else { "Missing history:\n{lines}" }
 }
 
+// Returns the warning that goes with an all clear, which is empty if every message was received.
+pub fn never_received(cell: Cell) -> Text {
+  var lines = ""
+  for send in cell.never_received() {
+    message = send.message
+    route = "{cell.scripts[message.from].name} -> {cell.scripts[message.to].name}"
+    lines.add("  {route}: {message.label} (sent at line {send.line})\n")
+  }
+
+  if lines.is_empty() { "" } else { "Never received:\n{lines}" }
+}
+
 pub fn trace_line(cell: Cell, sent: Transmission) -> Text {
   packet = sent.packet
   content = match packet.body {

@@ -71,3 +71,4 @@ one_controller | expect 0 499999 'began, on the same controller.'
 ring 3 100000 | without_senders | expect 0 199999 'ended before'
 ring 300 20 17 | without_senders | expect 1 300 'moving #17 '
 many_labels | without_senders | expect 0 1 'clamp -> arm: part0 (sent at line 500005,'
+many_labels | grep -v 'receive part[1-9]' | expect 0 499999 'clamp -> arm: part' --brief
