@@ -116,6 +116,11 @@ Only the `send` lines that are in the file count. If a log has lost the real sen
 another controller sends the same label to that receiver, a short receive takes the other's message.
 That can give an overlap that the whole log would rule out.
 
+Proved of the messages that are found for `Never received:`
+- **None is left out, and none was received.** Each sender, label and receiver with an unreceived
+  send appears once, with the first such line, and they're in order of those lines. That the list is
+  printed with every all clear is only tested.
+
 Proved of each hazard's run, for any cell that has been read, with any number of conditions on a
 controller, any cuts, any order of events, and however the monitors' packets are lost, repeated or
 delayed:

@@ -8,10 +8,50 @@ fn Send.route(self) -> Route {
   Route { label: @message.label, from: @message.from, to: @message.to }
 }
 
+// Whether the cell has this send, and no receive of its message.
+spec fn Cell.is_unreceived(self, send: Send) -> Bool {
+  sent = Event { action: :send(send.message), line: send.line }
+  @scripts.any(script => script.events.has(sent)) and every script in @scripts {
+    every event in script.events { event.action != :receive(send.message) }
+  }
+}
+
 // Returns the first unreceived send of each sender, label and receiver, in the file's order.
 pub fn Cell.never_received(self) -> List<Send> {
+  claim every listed in result { @is_unreceived(listed) }
+  claim every send: Send {
+    if @is_unreceived(send) {
+      any listed in result { listed.route() == send.route() and listed.line <= send.line }
+    }
+  }
+
+  claim every later, listed in result {
+    every earlier in result[..later] {
+      earlier.route() != listed.route() and earlier.line <= listed.line
+    }
+  }
+
+  sends = @unreceived_sends().sorted_by(send => send.line)
   var routes = Set<Route>(), firsts = List<Send>()
-  for send in @unreceived_sends().sorted_by(send => send.line) {
+  for at, send in sends {
+    invariant every listed in firsts {
+      routes.has(listed.route()) and every later in sends[at..] { listed.line <= later.line }
+    }
+
+    invariant every later, listed in firsts {
+      every earlier in firsts[..later] {
+        earlier.route() != listed.route() and earlier.line <= listed.line
+      }
+    }
+
+    invariant every route in routes {
+      any listed in firsts { listed.route() == route }
+    }
+
+    invariant every done in sends[..at] {
+      any listed in firsts { listed.route() == done.route() and listed.line <= done.line }
+    }
+
     if routes.add(send.route()) { firsts.push(send) }
   }
 
@@ -19,20 +59,42 @@ pub fn Cell.never_received(self) -> List<Send> {
 }
 
 fn Cell.unreceived_sends(self) -> List<Send> {
-  var received = Set<Message>(), sends = List<Send>()
-  for script in @scripts {
-    for event in script.events {
+  claim every send in result { @is_unreceived(send) }
+  claim every send: Send {
+    if @is_unreceived(send) { result.has(send) }
+  }
+
+  received = @received_messages()
+  @scripts.flat_map(script => script.events.filter_map(event => {
+    :send(message) = event.action else return none
+    if received.has(message) { none } else { Send { message, line: event.line } }
+  }))
+}
+
+fn Cell.received_messages(self) -> Set<Message> {
+  claim every message: Message {
+    result.has(message) == @scripts.any(script => receives(script.events, message))
+  }
+
+  var received = Set<Message>()
+  for number, script in @scripts {
+    invariant every message: Message {
+      received.has(message) == @scripts[..number].any(done => receives(done.events, message))
+    }
+
+    spec before = received
+    for at, event in script.events {
+      invariant every message: Message {
+        received.has(message) == (before.has(message) or receives(script.events[..at], message))
+      }
+
       if event.action is :receive(message) { _ = received.add(message) }
     }
   }
 
-  for script in @scripts {
-    for event in script.events {
-      if event.action is :send(message) and not received.has(message) {
-        sends.push(Send { message, line: event.line })
-      }
-    }
-  }
+  received
+}
 
-  sends
+spec fn receives(events: [Event], message: Message) -> Bool {
+  any event in events { event.action == :receive(message) }
 }
