@@ -976,3 +976,45 @@ test "an all clear ends with just the messages that were never received" (seed: 
     expect run_command("- --unplug c0", input: text).stdout.ends_with(" lost.\n")
   })
 }
+
+test "a brief all clear says which condition never came on" with scenarios {
+  input = "watch a x\nwatch b y\nwatch b z\na: on\na: end\nb: on y\nb: end\n"
+  with_tool(() => {
+    expect run_command("- --brief", input: input) == printed(0, "all: ALL CLEAR (never on: b z)")
+  })
+}
+
+test "both warnings are only about an all clear that was checked" with scenarios {
+  input = """
+    watch a x
+    watch a w
+    watch b y
+    watch b z
+    relay c
+    hazard idle: b z, a x, a w
+    hazard busy: a x, b y
+    c: send tick to b
+    c: send tick to a
+    c: send tick to b
+    c: send tick to b
+    c: end
+    a: on x
+    a: send tick to b
+    a: end
+    b: receive tick from c
+    b: on y
+    b: end
+    """
+  busy = "busy: POSSIBLE OVERLAP: a x #1 (from line 13), b y #1 (from line 17)"
+  with_tool(() => {
+    expect run_command("- --brief", input: input) == printed(1, """
+      idle: ALL CLEAR (never on: b z, a w)
+      {busy}
+      Never received:
+        c -> a: tick (sent at line 9)
+        c -> b: tick (sent at line 10)
+        a -> b: tick (sent at line 14)
+      """)
+    expect run_command("- --brief --hazard busy", input: input) == printed(1, busy)
+  })
+}
