@@ -754,7 +754,9 @@ fn Trial.verdict(self, watches: [Watch]) -> Text {
     return "POSSIBLE OVERLAP: {intervals.join(", ")}"
   }
 
-  if @is_missing_history() or @unplugged is not none { "UNDECIDED" } else { "ALL CLEAR" }
+  if @is_missing_history() or @unplugged is not none { return "UNDECIDED" }
+  never_on = watches.filter(watch => @story.interval_count(watch) == 0).map(watch => watch.text())
+  if never_on.is_empty() { "ALL CLEAR" } else { "ALL CLEAR (never on: {never_on.join(", ")})" }
 }
 
 fn Trial.is_missing_history(self) -> Bool {
@@ -764,6 +766,7 @@ fn Trial.is_missing_history(self) -> Bool {
 }
 
 fn without_line_numbers(line: Str) -> Text {
+  if not line.contains("OVERLAP") { return line }
   line.split(')').map(part => part.cut_text(" (").0).join("")
 }
 
