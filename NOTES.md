@@ -25,8 +25,10 @@ The first six hold for each hazard, even if several of its conditions are on one
    to its controller. No message is taken twice.
 10. A file with short receives gets just what it would with their senders typed in.
 11. A file with a zero byte, a byte of 255 or a misplaced `#` never gets a verdict.
-12. An all clear always tells me of any messages that were never received.
-13. Apart from that, every other file that an earlier version accepted prints and exits as it did.
+12. An all clear always tells me of any messages that were never received, and its summary line
+    tells me of its hazard's conditions that never came on.
+13. Apart from those two additions, every other file that an earlier version accepted prints and
+    exits as it did.
 
 ## Other rules
 - An overlap that the records already show is reported, even if history is missing. An all clear

@@ -60,6 +60,11 @@ The command exits with 1 if any checked hazard has a possible overlap, else 3 if
 else 0. An error exits with 2.
 
 ## When to doubt an all clear
+A signal that was never logged clears every hazard that has it. So in the summary, an all clear lists
+its hazard's conditions that never come on, in the hazard's order:
+
+    all: ALL CLEAR (never on: b z, a w)
+
 One mistyped `send` moves each receive of its label on to a later send, which can make an overlap
 look safe. So if a checked hazard is all clear and any message is never received, the summary ends
 with a warning. With no summary, it follows the report's `Token:` line.
@@ -147,6 +152,8 @@ delayed:
   that must be so. If they're on different controllers, the messages that it gives are in the cell,
   and form a chain. The first is sent after that end, each receiver sends the next one only after
   receiving its own, and the last is received before that beginning.
+- **An all clear's `never on` list is exact.** A condition of the hazard is in it just if the cell has
+  no `on` for it. The list's order and wording are only tested.
 
 The proofs stop there. They don't say that a run ends, since that takes a resend getting through by
 chance, or that it never panics or runs out of memory. Nor do they cover reading or printing text.

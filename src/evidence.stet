@@ -11,6 +11,19 @@ pub fn intervals(simulation: Simulation, seat: Size) -> [Interval] {
   simulation.monitors[condition.controller].history.intervals(condition.number)
 }
 
+// Returns the seats whose conditions never come on, in order.
+pub fn never_on(cell: Cell, simulation: Simulation) -> List<Size> {
+  proved require simulation.agrees_with(cell)
+  proved require every monitor in simulation.monitors { monitor.history.is_complete }
+
+  claim every seat, condition in simulation.hazard.conditions {
+    result.has(seat) == (cell.interval_count(condition) == 0)
+  }
+
+  seats = List.filled_by(simulation.hazard.conditions.size, seat => Size(seat))
+  seats.filter(seat => intervals(simulation, seat).is_empty())
+}
+
 // Returns where each controller has to pause for an overlap's intervals to hold at once.
 pub fn pauses(cell: Cell, simulation: Simulation, indexes: [Size]) -> State {
   proved require simulation.agrees_with(cell) and cell.is_overlap(simulation.hazard, indexes)

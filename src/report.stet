@@ -24,12 +24,15 @@ pub fn text(cell: Cell, simulation: Simulation) -> Text {
 
 // Returns the hazard's line of the summary.
 pub fn summary_line(cell: Cell, simulation: Simulation) -> Text {
-  proved require simulation.has_one_token()
+  proved require simulation.agrees_with(cell) and simulation.has_one_token()
 
   report = Report { cell, simulation }
   verdict: Text = match simulation.outcome() {
     :decided(:overlap(indexes)) => "POSSIBLE OVERLAP: {report.describe_each(indexes).join(", ")}"
-    :decided(:all_clear(_)) => "ALL CLEAR"
+    :decided(:all_clear(_)) => {
+      never_on = evidence.never_on(cell, simulation).map(seat => report.condition(seat))
+      if never_on.is_empty() { "ALL CLEAR" } else { "ALL CLEAR (never on: {never_on.join(", ")})" }
+    }
     :waiting(_) | :undelivered(_, _) => "UNDECIDED"
   }
 
