@@ -74,6 +74,13 @@ with a warning. With no summary, it follows the report's `Token:` line.
 
 Each sender, label and receiver gets one line, for its first unreceived send, in the file's order.
 
+The file can't show what was left out of it, so these may give no warning:
+- **Short receives need every sender's log, or an all clear can be false.** If the real sender's log
+  is left out, and another controller sends the same label to that receiver, a short receive takes
+  the other's message. Write its `from` if you aren't sure, and a missing controller is refused.
+- **An all clear from a log that has silently lost lines can be false too.** A lost `on` and `off`
+  hide an interval, and a lost `send` moves the receives of its label on to later ones.
+
 ## Describing a cell
 Declare the controllers and any hazards, and then list the events. Only the order of one
 controller's own events matters. Names and labels are single words, and a condition may be several.
@@ -119,7 +126,7 @@ Proved of matching sends and receives:
 
 Only the `send` lines that are in the file count. If a log has lost the real sender's line, and
 another controller sends the same label to that receiver, a short receive takes the other's message.
-That can give an overlap that the whole log would rule out.
+That can give a false all clear, or an overlap that the whole log would rule out.
 
 Proved of the messages that are found for `Never received:`
 - **None is left out, and none was received.** Each sender, label and receiver with an unreceived

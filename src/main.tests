@@ -726,6 +726,26 @@ test "a short receive that could take either of two controllers' messages is ref
   })
 }
 
+// The `go` may really have come from a panel, but only a `from` can show that its log is missing.
+test "a short receive can't tell that its real sender's log was left out" with scenarios {
+  input = """
+    watch clamp open
+    watch arm moving
+    clamp: on
+    clamp: off
+    clamp: send go to arm
+    clamp: end
+    arm: receive go
+    arm: on
+    arm: end
+    """
+  with_tool(() => {
+    expect run_command("- --brief", input: input) == printed(0, "all: ALL CLEAR")
+    expect run_command("- --brief", input: input.replace("receive go", "receive go from panel"))
+      == refusal("line 7: this names a controller that isn't declared")
+  })
+}
+
 // A story with what's wrong with its monitors.
 data Trial { story: Story, cuts: Map<Size, Size>, unplugged: Size? }
 
