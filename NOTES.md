@@ -1,11 +1,7 @@
 # Notes
 
 ## Open questions about the spec
-- Which message does a short receive take if several controllers send its label to its controller?
-  That would depend on timing, and a guess could give a false all clear. So the file is refused, as
-  one whose sender can't be worked out. That's so even if long receives take all of the other
-  senders' messages, since it might be waiting for one more of theirs. Every receive of that label
-  by that controller then needs its `from`.
+None.
 
 ## Rules that must always hold
 The first six hold for each hazard, even if several of its conditions are on one controller.
@@ -57,6 +53,8 @@ The first six hold for each hazard, even if several of its conditions are on one
   and no line sends its label to its controller.
 - Only `send` lines say who a short receive's sender is. All of them count, even one that's cut or
   never reached, and another receive's `from` doesn't.
+- A short receive whose label has several senders is refused, even if long receives take all of the
+  other senders' messages. Every receive of that label by that controller then needs its `from`.
 - Senders are worked out once the whole file has been read, so any other mistake in it is reported
   first. Then the error names the first line in the file whose sender can't be worked out.
 - A message that's sent and never received is allowed, and orders nothing. `Never received:` covers

@@ -116,6 +116,11 @@ sent. An *interval* runs from a condition's `on` to its `off`. One interval *mus
 another begins if it has ended in every state where the other has begun. src/states.stet has the
 definitions.
 
+Proved of reading a file:
+- **A line with a zero byte, a byte of 255 or a misplaced `#` is refused,** and one refused line
+  refuses the whole file. No other line is said to have a misplaced `#`. That the error names the
+  right line, and exits with 2, is only tested.
+
 Proved of matching sends and receives:
 - **A short receive waits for a message that's meant for it.** The message has the receive's label,
   is addressed to its controller, and is from the only controller with a line that sends that label
@@ -128,7 +133,7 @@ Only the `send` lines that are in the file count. If a log has lost the real sen
 another controller sends the same label to that receiver, a short receive takes the other's message.
 That can give a false all clear, or an overlap that the whole log would rule out.
 
-Proved of the messages that are found for `Never received:`
+Proved of the messages that are found for the `Never received:` list:
 - **None is left out, and none was received.** Each sender, label and receiver with an unreceived
   send appears once, with the first such line, and they're in order of those lines. That the list is
   printed with every all clear is only tested.
@@ -163,10 +168,10 @@ delayed:
   no `on` for it. The list's order and wording are only tested.
 
 The proofs stop there. They don't say that a run ends, since that takes a resend getting through by
-chance, or that it never panics or runs out of memory. Nor do they cover reading or printing text.
-They also count states that a deadlock, where controllers wait for each other, would keep the cell
-from reaching. That can't make an all clear wrong, but that the cell can really reach an overlap is
-only tested.
+chance, or that it never panics or runs out of memory. Nor do they cover printing, or the rest of
+reading text. They also count states that a deadlock, where controllers wait for each other, would
+keep the cell from reaching. That can't make an all clear wrong, but that the cell can really reach
+an overlap is only tested.
 
 Checked as it runs, by stopping the program, which no file should be able to cause:
 - An all clear's reasons rule out every combination. That's checked before each is printed. The
