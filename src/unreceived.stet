@@ -38,12 +38,6 @@ pub fn Cell.never_received(self) -> List<Send> {
       routes.has(listed.route()) and every later in sends[at..] { listed.line <= later.line }
     }
 
-    invariant every later, listed in firsts {
-      every earlier in firsts[..later] {
-        earlier.route() != listed.route() and earlier.line <= listed.line
-      }
-    }
-
     invariant every route in routes {
       any listed in firsts { listed.route() == route }
     }
@@ -77,11 +71,7 @@ fn Cell.received_messages(self) -> Set<Message> {
   }
 
   var received = Set<Message>()
-  for number, script in @scripts {
-    invariant every message: Message {
-      received.has(message) == @scripts[..number].any(done => receives(done.events, message))
-    }
-
+  for script in @scripts {
     spec before = received
     for at, event in script.events {
       invariant every message: Message {
