@@ -5,6 +5,9 @@ part of cell
 pub data Send { message: Message, line: Int }
 
 fn Send.route(self) -> Route {
+  // The claims below compare routes, so none of these may be left out.
+  claim result.label == @message.label and result.from == @message.from and result.to == @message.to
+
   Route { label: @message.label, from: @message.from, to: @message.to }
 }
 
