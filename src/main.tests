@@ -1041,3 +1041,171 @@ test "both warnings are only about an all clear that was checked" with scenarios
     expect run_command("- --brief --hazard busy", input: input) == printed(1, busy)
   })
 }
+
+// The clamp closes, and only then tells the arm to move.
+const handover = """
+  watch clamp open
+  watch arm moving
+  clamp: on
+  clamp: off
+  clamp: send closed to arm
+  clamp: end
+  arm: receive closed from clamp
+  arm: on
+  arm: end
+  """
+
+test "an overlap's pauses list the watched controllers, and then the relays" with scenarios {
+  input = """
+    relay panel
+    watch clamp open
+    relay plc
+    watch arm moving
+    clamp: on
+    clamp: off
+    clamp: send closed to plc
+    clamp: on
+    clamp: end
+    plc: receive closed from clamp
+    plc: send go to arm
+    plc: send lamp to panel
+    plc: end
+    arm: receive go from plc
+    arm: on
+    arm: off
+    arm: end
+    panel: end
+    """
+  with_tool(() => {
+    expect run_command("- --loss 0 --duplicates 0", input: input) == printed(1, """
+      POSSIBLE OVERLAP: no messages keep these apart.
+        clamp open #2 (from line 8)
+        arm moving #1 (lines 15-16)
+      They all hold at once if each controller gets this far and pauses:
+        clamp after line 8
+        arm after line 15
+        panel at its start
+        plc after line 11
+      Token: 2 passes, 0 resends, 0 packets lost.
+      """)
+  })
+}
+
+test "both warnings come in the summary, before the full reports" with scenarios {
+  input = """
+    watch arm moving
+    watch arm released
+    watch door open
+    hazard drop: arm moving, arm released
+    hazard entry: door open, arm moving
+    arm: on moving
+    arm: off moving
+    arm: on released
+    arm: send parked to door
+    arm: end
+    door: end
+    """
+  with_tool(() => {
+    expect run_command("- --loss 0 --duplicates 0", input: input) == printed(0, """
+      drop: ALL CLEAR
+      entry: ALL CLEAR (never on: door open)
+      Never received:
+        arm -> door: parked (sent at line 9)
+
+      Hazard drop:
+      ALL CLEAR: these can't all hold at once: arm moving, arm released.
+        arm moving #1 (lines 6-7) ended before arm released #1 (from line 8) began, on the same controller.
+      There is no other interval of arm moving.
+      Token: 1 pass, 0 resends, 0 packets lost.
+
+      Hazard entry:
+      ALL CLEAR: these can't all hold at once: door open, arm moving.
+      There is no interval of door open.
+      Token: 1 pass, 0 resends, 0 packets lost.
+      """)
+  })
+}
+
+test "controllers that wait for each other are each said to stop" with scenarios {
+  input = """
+    watch a x
+    watch b y
+    relay c
+    a: receive ready from b
+    a: send ready to b
+    a: on
+    a: end
+    b: receive ready from a
+    b: send ready to a
+    b: on
+    b: end
+    """
+  with_tool(() => {
+    expect run_command("- --loss 0 --duplicates 0", input: input) == printed(3, """
+      UNDECIDED: the token is waiting for more of a's history.
+        a's history stops at line 4, as b never sent ready to a
+        b's history stops at line 8, as a never sent ready to b
+        c's history has no end
+      Token: 0 passes, 0 resends, 0 packets lost.
+      """)
+  })
+}
+
+test "a token for an unplugged monitor is lost once, and isn't sent again" with scenarios {
+  with_tool(() => {
+    expect run_command("- --unplug arm", input: handover) == printed(3, """
+      UNDECIDED: the token can't get from clamp's monitor to arm's.
+      Token: 1 pass, 0 resends, 1 packet lost.
+      """)
+  })
+}
+
+test "of two cuts of one history, the earlier is reported" with scenarios {
+  with_tool(() => {
+    expect run_command("- --brief --cut clamp=3 --cut clamp=4", input: handover) == printed(3, """
+      all: UNDECIDED
+      Missing history:
+        clamp's history was cut after 3 events
+      """)
+  })
+}
+
+test "a brief trace has a whole run for each hazard, from its first condition's monitor"
+    with scenarios {
+  input = """
+    watch a x
+    watch b y
+    hazard one: a x, b y
+    hazard two: b y, a x
+    a: on
+    a: end
+    b: on
+    b: end
+    """
+  options = "--brief --trace --loss 40 --duplicates 30 --seed 3"
+  with_tool(() => {
+    expect run_command("- {options}", input: input) == printed(1, """
+      one: tick 10: a -> b: token 1 [#1 #1] (lost)
+      one: tick 31: a -> b: token 1 [#1 #1] again
+      one: tick 38: b -> a: got 1 (duplicated)
+      two: tick 12: b -> a: token 1 [#1 #1]
+      two: tick 14: a -> b: got 1 (duplicated)
+      one: POSSIBLE OVERLAP: a x #1 (from line 5), b y #1 (from line 7)
+      two: POSSIBLE OVERLAP: b y #1 (from line 7), a x #1 (from line 5)
+      """)
+  })
+}
+
+test "a file without hazard lines has no hazard but `all`" with scenarios {
+  with_tool(() => {
+    expect run_command("- --trace --hazard pinch", input: handover)
+      == refusal("no hazard is named pinch")
+  })
+}
+
+test "damage is reported before a misplaced `#` on the same line" with scenarios {
+  with_tool(() => {
+    expect run_command("-", input: "watch a x\na: on#1 \u{0}\na: end\n")
+      == refusal("line 2: this has a zero byte or a byte of 255, so damage may have erased events")
+  })
+}
