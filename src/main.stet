@@ -3,7 +3,7 @@ import io
 import system
 import ./cell { Cell, Description, Hazard, InvalidLine, Parser }
 import ./network { Faults, Percent }
-import ./report
+import ./report { Printout }
 import ./simulation { Cuts, Outcome, Simulation }
 
 // Says, for each of a robot cell's hazards, whether its conditions could all have held at once.
@@ -34,9 +34,9 @@ data UnknownHazard { name: Text }
 
 const error_code: u8 = 2
 
-fn exit_code(findings: [Finding]) -> u8 {
-  if findings.any(finding => finding.outcome is :decided(:overlap(_))) { return 1 }
-  if findings.all(finding => finding.outcome is :decided(:all_clear(_))) { 0 } else { 3 }
+fn exit_code(outcomes: [Outcome]) -> u8 {
+  if outcomes.any(outcome => outcome is :decided(:overlap(_))) { return 1 }
+  if outcomes.all(outcome => outcome is :decided(:all_clear(_))) { 0 } else { 3 }
 }
 
 fn read_description(file: cli.FileOrDash) -> Description {
@@ -80,74 +80,33 @@ fn Options.cuts(self, cell: Cell) -> Cuts {
   cuts
 }
 
-// What's kept of one hazard's run.
-data Finding {
-  name: Text,
-  outcome: Outcome,
-  summary_line: Text,
-  summary_end: Text,
-  full_report: Text?,
-}
-
-fn Options.check(self, description: Description, hazards: [Hazard]) -> List<Finding> {
-  proved require every hazard in hazards { hazard.fits(description.cell) }
+// Runs each hazard in turn, and hands the printout its packets and its finished run.
+fn Options.check(self, cell: Cell, hazards: [Hazard], edit printout: Printout) -> List<Outcome> {
+  proved require every hazard in hazards { hazard.fits(cell) }
 
   claim if succeeds {
-    result.size == hazards.size and every at, finding in result {
-      if finding.outcome is :decided(verdict) { verdict.is_right(description.cell, hazards[at]) }
+    result.size == hazards.size and every at, outcome in result {
+      if outcome is :decided(verdict) { verdict.is_right(cell, hazards[at]) }
     }
   }
 
-  cell = description.cell
-  var findings = List<Finding>(), earlier: Simulation? = none
+  var outcomes = List<Outcome>(), earlier: Simulation? = none
   for hazard in hazards {
     finished = match earlier.take() {
       some(reused) => simulation.recheck(reused, cell, hazard)
-      none => @simulate(description, hazard)
+      none => simulation.run_observed(cell, hazard, @faults(cell), @cuts(cell), sent => {
+        printout.trace(cell, hazard, sent)
+      })
     }
 
-    findings.push(Finding {
-      name: hazard.name,
-      outcome: finished.outcome(),
-      summary_line: report.summary_line(cell, finished),
-      summary_end: report.summary_end(cell, finished),
-      full_report: if @brief { none } else { report.text(cell, finished) },
-    })
+    outcomes.push(finished.outcome())
+    printout.add(cell, finished)
 
-    // A full report or a trace shows the packets, so there each hazard gets a whole run to itself.
-    if @brief and not @trace { earlier = finished }
+    // A recheck's packets aren't those of a whole run, so it only serves where none are shown.
+    if not printout.shows_packets() { earlier = finished }
   }
 
-  findings
-}
-
-fn Options.simulate(self, description: Description, hazard: Hazard) -> Simulation {
-  proved require hazard.fits(description.cell)
-
-  cell = description.cell
-  prefix: Text = if description.has_hazard_lines { "{hazard.name}: " } else { "" }
-  simulation.run_observed(cell, hazard, @faults(cell), @cuts(cell), sent => {
-    if @trace { Console.print(prefix + report.trace_line(cell, sent)) }
-  })
-}
-
-fn Options.print(self, description: Description, findings: [Finding]) {
-  has_all_clear = findings.any(finding => finding.outcome is :decided(:all_clear(_)))
-  warning: Text = if has_all_clear { report.never_received(description.cell) } else { "" }
-
-  has_summary = @brief or description.has_hazard_lines
-  if has_summary {
-    lines = findings.map(finding => finding.summary_line).join("")
-    io.write_stdout(lines + findings[0].summary_end + warning)
-  }
-
-  for finding in findings {
-    full_report = finding.full_report else continue
-    if description.has_hazard_lines { io.write_stdout("\nHazard {finding.name}:\n") }
-    io.write_stdout(full_report)
-  }
-
-  if not has_summary { io.write_stdout(warning) }
+  outcomes
 }
 
 fn run(options: Options) -> u8 {
@@ -170,9 +129,15 @@ fn run(options: Options) -> u8 {
   }
 
   description = read_description(options.file)
-  findings = options.check(description, options.chosen(description.hazards))
-  options.print(description, findings)
-  exit_code(findings)
+  hazards = options.chosen(description.hazards)
+  var printout = Printout.new(
+    has_hazard_lines: description.has_hazard_lines,
+    is_brief: options.brief,
+    is_traced: options.trace,
+  )
+  outcomes = options.check(description.cell, hazards, edit printout)
+  printout.print(description.cell)
+  exit_code(outcomes)
 }
 
 fn main() -> u8 {

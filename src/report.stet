@@ -1,63 +1,112 @@
-// Puts a finished simulation into words, which point to lines of the cell's file.
-import ./cell { Cell, Condition, Message }
+// All that a check prints. `Printout` says which parts there are and in what order, and the rest
+// puts each part into words, which point to lines of the cell's file.
+import io
+import ./cell { Cell, Condition, Hazard, Message }
 import ./evidence
 import ./simulation { Simulation, Transmission }
 import ./token { Discard, IntervalId }
 
-type Report { cell: read Cell, simulation: read Simulation }
+// In order, a check prints:
+// 1. any trace, while the hazards run
+// 2. the summary, with a line for each hazard and then any missing history, or else the lone report
+// 3. the messages that were never received, if any hazard is all clear
+// 4. any full reports that follow the summary, each under its hazard's name
+pub type Printout {
+  layout: Layout,
+  is_traced: Bool,
+  has_hazard_lines: Bool,
+  summary_lines: List<Text> = [],
+  missing_history: Text = "",
+  has_all_clear: Bool = false,
+  full_reports: List<FullReport> = [],
+}
 
-pub fn text(cell: Cell, simulation: Simulation) -> Text {
+table Layout          | has_full_reports: Bool {
+  lone_report         | true
+  summary_only        | false
+  summary_and_reports | true
+}
+
+data FullReport { hazard_name: Text, text: Text }
+
+pub fn Printout.new(has_hazard_lines: Bool, is_brief: Bool, is_traced: Bool) -> Printout {
+  layout: Layout = if is_brief {
+    :summary_only
+  } else if has_hazard_lines {
+    :summary_and_reports
+  } else {
+    :lone_report
+  }
+
+  Printout { layout, is_traced, has_hazard_lines }
+}
+
+// A trace lists the packets, and a full report counts them.
+pub fn Printout.shows_packets(self) -> Bool { @is_traced or @layout.has_full_reports }
+
+pub fn Printout.trace(self, cell: Cell, hazard: Hazard, sent: Transmission) {
+  if not @is_traced { return }
+  line = trace_line(cell, sent)
+  Console.print(if @has_hazard_lines { "{hazard.name}: {line}" } else { line })
+}
+
+// Keeps only the words for a finished run, so that the run's memory can be freed or used again.
+pub fn Printout.add(edit self, cell: Cell, simulation: Simulation) {
   proved require simulation.agrees_with(cell) and simulation.has_one_token()
 
   report = Report { cell, simulation }
-  verdict = match simulation.outcome() {
-    :decided(:overlap(indexes)) => report.overlap(indexes)
-    :decided(:all_clear(exhausted)) => report.all_clear(exhausted)
-    :waiting(at) => report.undecided("the token is waiting for more of {report.name(at)}'s history")
-    :undelivered(from, to) => report.undecided(
-      "the token can't get from {report.name(from)}'s monitor to {report.name(to)}'s"
-    )
+
+  // Every hazard's run finds the same histories missing.
+  if @summary_lines.is_empty() {
+    @missing_history = section("Missing history", report.missing_histories())
   }
 
-  verdict + report.traffic()
+  @summary_lines.push(report.summary_line())
+  if simulation.outcome() is :decided(:all_clear(_)) { @has_all_clear = true }
+  if @layout.has_full_reports {
+    @full_reports.push(FullReport { hazard_name: simulation.hazard.name, text: report.in_full() })
+  }
 }
 
-// Returns the hazard's line of the summary.
-pub fn summary_line(cell: Cell, simulation: Simulation) -> Text {
-  proved require simulation.agrees_with(cell) and simulation.has_one_token()
-
-  report = Report { cell, simulation }
-  verdict: Text = match simulation.outcome() {
-    :decided(:overlap(indexes)) => "POSSIBLE OVERLAP: {report.describe_each(indexes).join(", ")}"
-    :decided(:all_clear(_)) => {
-      never_on = evidence.never_on(cell, simulation).map(seat => report.condition(seat))
-      if never_on.is_empty() { "ALL CLEAR" } else { "ALL CLEAR (never on: {never_on.join(", ")})" }
-    }
-    :waiting(_) | :undelivered(_, _) => "UNDECIDED"
+// Prints all that follows the trace, once every hazard has been added.
+pub fn Printout.print(take self, cell: Cell) {
+  var opening = match @layout {
+    :lone_report => @full_reports.remove(0).text  // That leaves none to follow.
+    :summary_only | :summary_and_reports => @summary_lines.join("") + @missing_history
   }
 
-  "{simulation.hazard.name}: {verdict}\n"
+  if @has_all_clear {
+    opening.add(section("Never received", unreceived_messages(cell)))
+  }
+
+  io.write_stdout(opening)
+
+  for report in @full_reports {
+    io.write_stdout("\nHazard {report.hazard_name}:\n")
+    io.write_stdout(report.text)
+  }
 }
 
-// Returns the end of the summary, which is the same whichever hazard was checked.
-pub fn summary_end(cell: Cell, simulation: Simulation) -> Text {
-  lines = Report { cell, simulation }.missing_histories()
-  if lines.is_empty() { "" } else { "Missing history:\n{lines}" }
+// A section with no lines is left out.
+fn section(heading: Str, lines: Str) -> Text {
+  if lines.is_empty() { "" } else { "{heading}:\n{lines}" }
 }
 
-// Returns the warning that goes with an all clear, which is empty if every message was received.
-pub fn never_received(cell: Cell) -> Text {
+fn link(cell: Cell, from: Size, to: Size) -> Text {
+  "{cell.scripts[from].name} -> {cell.scripts[to].name}"
+}
+
+fn unreceived_messages(cell: Cell) -> Text {
   var lines = ""
   for send in cell.never_received() {
-    message = send.message
-    route = "{cell.scripts[message.from].name} -> {cell.scripts[message.to].name}"
-    lines.add("  {route}: {message.label} (sent at line {send.line})\n")
+    Message { label, from, to, .. } = send.message
+    lines.add("  {link(cell, from, to)}: {label} (sent at line {send.line})\n")
   }
 
-  if lines.is_empty() { "" } else { "Never received:\n{lines}" }
+  lines
 }
 
-pub fn trace_line(cell: Cell, sent: Transmission) -> Text {
+fn trace_line(cell: Cell, sent: Transmission) -> Text {
   packet = sent.packet
   content = match packet.body {
     :token(token) => {
@@ -68,8 +117,39 @@ pub fn trace_line(cell: Cell, sent: Transmission) -> Text {
   }
 
   fate = if sent.fate is :delivered { "" } else { " ({sent.fate.name})" }
-  route = "{cell.scripts[packet.from].name} -> {cell.scripts[packet.to].name}"
-  "tick {sent.time}: {route}: {content}{fate}"
+  "tick {sent.time}: {link(cell, packet.from, packet.to)}: {content}{fate}"
+}
+
+// Words one hazard's finished run.
+type Report { cell: read Cell, simulation: read Simulation }
+
+fn Report.summary_line(self) -> Text {
+  proved require @simulation.agrees_with(@cell) and @simulation.has_one_token()
+
+  verdict: Text = match @simulation.outcome() {
+    :decided(:overlap(indexes)) => "POSSIBLE OVERLAP: {@describe_each(indexes).join(", ")}"
+    :decided(:all_clear(_)) => {
+      never_on = evidence.never_on(@cell, @simulation).map(seat => @condition(seat))
+      if never_on.is_empty() { "ALL CLEAR" } else { "ALL CLEAR (never on: {never_on.join(", ")})" }
+    }
+    :waiting(_) | :undelivered(_, _) => "UNDECIDED"
+  }
+
+  "{@simulation.hazard.name}: {verdict}\n"
+}
+
+fn Report.in_full(self) -> Text {
+  proved require @simulation.agrees_with(@cell) and @simulation.has_one_token()
+
+  verdict = match @simulation.outcome() {
+    :decided(:overlap(indexes)) => @overlap(indexes)
+    :decided(:all_clear(exhausted)) => @all_clear(exhausted)
+    :waiting(at) => @undecided("the token is waiting for more of {@name(at)}'s history")
+    :undelivered(from, to) =>
+      @undecided("the token can't get from {@name(from)}'s monitor to {@name(to)}'s")
+  }
+
+  verdict + @traffic()
 }
 
 fn Report.overlap(self, indexes: [Size]) -> Text {
@@ -106,7 +186,7 @@ fn Report.all_clear(self, exhausted: Size) -> Text {
     out.add(":\n")
     for receipt in evidence.messages(@cell, @simulation, discard) {
       message = receipt.message
-      out.add("    {@name(message.from)} -> {@name(message.to)}: {message.label}")
+      out.add("    {link(@cell, message.from, message.to)}: {message.label}")
       out.add(" (sent at line {@line(message.from, receipt.sent_at)},")
       out.add(" received at line {@line(message.to, receipt.received_at)})\n")
     }

@@ -15,7 +15,10 @@ fn numbers_in(line: Str) -> List<Int> {
 fn report_on(story: Story, seed: Int) -> List<Text> {
   cell = parse(story.text()).cell
   finished = run_text(story.text(), Faults { seed, loss: 30, duplicates: 30 }, Map())
-  text(cell, finished).cut_text("Token: ").0.lines().map(line => copy line)
+  Report { cell, simulation: finished }.in_full()
+    .cut_text("Token: ").0
+    .lines()
+    .map(line => copy line)
 }
 
 // Checks that a condition's nth `on` or `off` is on this line.
@@ -155,7 +158,8 @@ test "an undecided report names each missing history, and why it's missing" {
     if rng.chance(0.5) { cuts[rng.below(story.steps.size)] = rng.below(6) }
 
     cell = parse(story.text()).cell
-    printed = text(cell, run_text(story.text(), Faults { seed, loss: 30 }, cuts))
+    finished = run_text(story.text(), Faults { seed, loss: 30 }, cuts)
+    printed = Report { cell, simulation: finished }.in_full()
     if not printed.starts_with("UNDECIDED") { continue }
 
     furthest = story.furthest()
