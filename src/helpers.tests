@@ -1,5 +1,6 @@
-import ./cell { Condition, Description, Hazard, Parser }
+import ./cell { Condition, Hazard }
 import ./network { Faults }
+import ./parser { Description, Parser }
 import ./simulation { Cuts, Simulation }
 
 pub fn parse(text: [u8]) -> Description {

@@ -1,8 +1,9 @@
 import cli
 import io
 import system
-import ./cell { Cell, Description, Hazard, InvalidLine, Parser }
+import ./cell { Cell, Hazard }
 import ./network { Faults, Percent }
+import ./parser { Description, InvalidLine, Parser }
 import ./report { Printout }
 import ./simulation { Cuts, Outcome, Simulation }
 

@@ -1,5 +1,5 @@
 // Works out which message each send and receive is about, once the whole file has been read.
-part of cell
+part of parser
 
 // An event as its line gives it.
 data Entry { controller: Size, action: Written, line: Int }
@@ -10,7 +10,6 @@ type Written =
   | send(label: Text, to: Size)
   | receive(label: Text, from: Size?)  // A short receive has no `from`.
 
-data Route { label: Text, from: Size, to: Size }
 data Address { label: Text, to: Size }
 type Sender = only(Size) | several
 
@@ -87,7 +86,7 @@ fn match_messages(take scripts: List<Script>, take entries: List<Entry>) -> Cell
   for at, entry in take entries {
     invariant scripts.size == (old scripts).size
     invariant every number, script in scripts { script.has_sound_messages(number) }
-    invariant every script in scripts { script.is_counted(sends, receives) }
+    invariant every script in scripts { is_all_counted(script, sends, receives) }
     invariant every number, script in scripts { script.events.size == own_count(file, at, number) }
     invariant every done in 0..at {
       scripts[file[done].controller].events.get(own_count(file, done, file[done].controller))
@@ -111,7 +110,7 @@ fn match_messages(take scripts: List<Script>, take entries: List<Entry>) -> Cell
     scripts[controller].events.push(Event { action, line })
   }
 
-  Cell { scripts }
+  Cell.new(scripts)
 }
 
 fn senders_in(entries: [Entry]) -> Map<Address, Sender> {

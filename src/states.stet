@@ -1,5 +1,5 @@
 // What a cell's events and messages allow, whatever any clock says. The claims are stated in these
-// terms, and none of this is built into the program.
+// terms. Only `State` is also built into the program, which makes one for an overlap's pauses.
 part of cell
 
 import ./vector_clock { VectorClock }

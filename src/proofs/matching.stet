@@ -1,9 +1,13 @@
 // What holds of the tables that are kept while messages are matched.
-part of cell
+part of parser
 
 // Whether each of a script's messages has been counted, so that the next one's number is new.
-spec fn Script.is_counted(self, sends: Map<Route, Size>, receives: Map<Route, Size>) -> Bool {
-  every event in @events {
+spec fn is_all_counted(
+  script: Script,
+  sends: Map<Route, Size>,
+  receives: Map<Route, Size>,
+) -> Bool {
+  every event in script.events {
     match event.action {
       :on(_) | :off(_) => true
       :send(message) => is_counted(message, sends)
