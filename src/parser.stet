@@ -10,7 +10,7 @@
 //     clamp: end
 //     plc: receive closed from clamp
 //     plc: end
-part matching, proofs/matching
+part words, matching, proofs/matching
 
 import ./cell { Action, Cell, Condition, Event, Hazard, Message, Route, Script }
 
@@ -23,9 +23,12 @@ pub type Description {
 }
   claim @hazards.size >= 1 and every hazard in @hazards { hazard.fits(@cell) }
 
+const not_text = "this isn't UTF-8 text, or has a control character"
+
 pub table Mistake     | message: Str {
-  not_text            | "this isn't UTF-8 text, or has a control character"
+  not_utf8            | not_text
   odd_line_break      | "this has a line break that isn't LF or CR LF"
+  control_character   | not_text
   damaged             | "this has a zero byte or a byte of 255, so damage may have erased events"
   misplaced_hash      | "a word can't contain `#`; for a comment, begin the line with `#` or put a space on each side of it"
   bad_line            | "expected `watch NAME CONDITION`, `relay NAME`, `hazard NAME: ...` or `NAME: EVENT`"
@@ -79,15 +82,6 @@ pub type Parser {
 
 pub fn Parser.new() -> Parser { Parser {} }
 
-// Whether a line's first `#` neither begins it nor stands alone, and so may not be meant as a
-// comment.
-spec fn has_misplaced_hash(line: [u8]) -> Bool {
-  at = line.find('#') else return false
-  begins_line = every before in 0..at { line[before] is ' ' | '\t' }
-  ends_line = every after in at + 1..line.size { line[after] == '\r' }
-  not begins_line and not (line[at - 1] is ' ' | '\t' and (ends_line or line[at + 1] is ' ' | '\t'))
-}
-
 pub fn Parser.add_line(edit self, bytes: [u8]) {
   claim if succeeds {
     every byte in bytes { 0 < byte < 255 }
@@ -97,7 +91,7 @@ pub fn Parser.add_line(edit self, bytes: [u8]) {
   claim if fails InvalidLine { mistake: :misplaced_hash, .. } { has_misplaced_hash(bytes) }
 
   @line += 1
-  @read(bytes) catch mistake { fail InvalidLine { line: @line, mistake } }
+  @read(words_in(bytes)) catch mistake { fail InvalidLine { line: @line, mistake } }
 }
 
 pub fn Parser.finish(take self) -> Description {
@@ -114,22 +108,7 @@ pub fn Parser.finish(take self) -> Description {
   Description { cell: match_messages(@scripts, @entries), hazards, has_hazard_lines }
 }
 
-// An editor may begin a new line at any of these, so a comment would hide what looks like an event.
-const odd_line_breaks: List<Text> = ["\r", "\u{b}", "\u{c}", "\u{85}", "\u{2028}", "\u{2029}"]
-
-fn Parser.read(edit self, bytes: [u8]) {
-  line = bytes.trim()
-  text = line.cut('#').0.utf8() else fail Mistake.not_text
-  if odd_line_breaks.any(each => line.contains(each)) { fail Mistake.odd_line_break }
-  words = text.words().list()
-
-  // Names and labels are printed again, and mustn't be able to redraw the verdict.
-  if words.any(word => word.chars.any(c => c.is_unsafe_to_print())) { fail Mistake.not_text }
-
-  // A power cut can leave a run of either, and in a comment that would hide the lines it replaced.
-  if bytes.has(0) or bytes.has(255) { fail Mistake.damaged }
-  check_hash(bytes)
-
+fn Parser.read(edit self, words: [Str]) {
   match words {
     [] => {}
     ["watch", name, _, ..] => @watch(name, words[2..].join(" "))
@@ -139,20 +118,6 @@ fn Parser.read(edit self, bytes: [u8]) {
       name = first.strip_suffix(":") else fail Mistake.bad_line
       @add_event(name, words[1..])
     }
-  }
-}
-
-const blanks = ascii_set(" \t")
-
-// A `#` that touches a word may be part of it, as in `axis #1`. Taking it for a comment would often
-// leave a valid line that says something else.
-fn check_hash(line: [u8]) {
-  at = line.find('#') else return
-  if line.skip(0, blanks) == at { return }
-
-  is_last = line.skip(at + 1, "\r") == line.size
-  if not blanks.has(line[at - 1]) or not (is_last or blanks.has(line[at + 1])) {
-    fail Mistake.misplaced_hash
   }
 }
 

@@ -1,6 +1,6 @@
 import random
 import ./helpers { hazard_of, parse }
-import ./model { Step, Story, random_story, with_senders_typed_in, with_short_receives }
+import ./model { Step, Story, random_story, with_senders_typed_in }
 
 test "watched controllers come before relays, however they're declared" {
   description = parse("relay plc\nwatch clamp  wide open # a comment\n\nwatch arm moving\nplc: end")
@@ -105,66 +105,6 @@ test "a file is read as it was written, however its lines are mixed" (seed: Int)
   }
 }
 
-// Everything else that Unicode says ends a line, and so an editor may show as one.
-const odd_endings: List<Text> = ["\r", "\u{b}", "\u{c}", "\u{85}", "\u{2028}", "\u{2029}"]
-
-// The last is in Windows-1252, where 0x85 is an ellipsis.
-const comments: List<List<u8>> = [
-  [],
-  concat([" #"]),
-  concat(["\t# c0: on "]),
-  concat([" # Tür\u{2026}"]),
-  [' ', '#', ' ', 'T', 0xfc, 'r', 0x85],
-]
-
-test "no comment or line ending changes what a file says, unless it's refused" (seed: Int) {
-  var rng = random.new(seed)
-  text = random_story(edit rng).text()
-  lines = text.lines()
-  odd_line = rng.below(2 * lines.size)  // Half of the files have none.
-
-  var file = List<u8>()
-  for at, line in lines {
-    comment = comments[rng.below(comments.size)]
-    ending = rng.choice(if at == odd_line { odd_endings } else { ["\n", "\r\n", "\r\r\n"] })
-    file.extend(concat([line, comment, ending else panic("there are endings")]))
-  }
-
-  description = parse(file) catch e {
-    expect e.line == odd_line + 1
-    return
-  }
-
-  expect description == parse(text)
-}
-
-test "a file with any stretch of it blanked out is refused where that begins" (seed: Int) {
-  var rng = random.new(seed), file = List<u8>()
-  for line in random_story(edit rng).text().lines() {
-    if rng.chance(0.2) { file.extend("# the next cycle\n") }
-    file.extend(concat([line, comments[rng.below(comments.size)], "\n"]))
-  }
-
-  start = rng.below(file.size)
-  end = min(start + rng.between(1, if rng.chance(0.5) { 3 } else { 100 }), file.size)
-  blank = each(u8(0), u8(255))
-  for at in start..end { file[at] = blank }
-
-  expect mistake_in(file)?.0 == file[..start].count(byte => byte == '\n') + 1
-}
-
-test "a `#` that's put inside any line, touching a word, gets that line refused" (seed: Int) {
-  var rng = random.new(seed)
-  story = random_story(edit rng, rng.between(0, 3))
-  text = story.text("hazard h: {story.watches.map(watch => watch.text()).join(", ")}\n")
-  var lines = with_short_receives(text.lines(), edit rng)
-  at = rng.below(lines.size)
-  position = rng.between(1, lines[at].size)
-  lines[at].insert(position, each("#", "#2", " #2", "##", " ## "))
-
-  expect mistake_in(lines.join("\n"))?.0 == at + 1
-}
-
 fn mistake_in(text: [u8]) -> (Int, Mistake)? {
   _ = parse(text) catch e { return (e.line, e.mistake) }
   none
@@ -172,21 +112,6 @@ fn mistake_in(text: [u8]) -> (Int, Mistake)? {
 
 expect mistake_in("") == (1, :nothing_watched)
 expect mistake_in("relay a\na: end") == (2, :nothing_watched)
-expect mistake_in([0xff]) == (1, :not_text)
-expect mistake_in("watch a \u{1b}[2J") == (1, :not_text)
-expect mistake_in([0xff, 0xfe, '\r', 0, '\n', 0]) == (1, :not_text)  // UTF-16, with CR LF.
-expect mistake_in("watch a x\rwatch b x") == (1, :odd_line_break)
-expect mistake_in("watch a x # \u{0}") == (1, :damaged)
-expect mistake_in(concat(["watch a x\n#", [0xff]])) == (2, :damaged)
-expect mistake_in(concat(["watch a x\n#", [0x01, 0xfe]])) is none
-
-expect mistake_in("watch a x{each("#", "# y", " #y", " #\u{c}", "\u{a0}# y")}")
-  == (1, :misplaced_hash)
-
-expect mistake_in("watch a x\u{c}# y") == (1, :odd_line_break)
-expect mistake_in("watch a x\nrelay b\na: send go#2 to b") == (3, :misplaced_hash)
-expect mistake_in("watch a x\n\u{c}#y") == (2, :misplaced_hash)
-expect mistake_in(concat(["watch a x\n \t##T", [0xfc], "r"])) is none
 expect mistake_in("watch a") == (1, :bad_line)
 expect mistake_in("watch a x\na on") == (2, :bad_line)
 expect mistake_in("watch a x\na: send go") == (2, :bad_event)
