@@ -194,8 +194,8 @@ fn Parser.add_event(edit self, name: Str, words: [Str]) {
   if @scripts[number].has_end { fail Mistake.after_end }
 
   action: Written = match words {
-    ["on", ..] => @switch(number, words[1..], true)
-    ["off", ..] => @switch(number, words[1..], false)
+    ["on", ..] => @turn_on(@switched_condition(number, words[1..]))
+    ["off", ..] => @turn_off(@switched_condition(number, words[1..]))
     ["send", label, "to", peer] => :send(label, @peer_of(number, peer))
     ["receive", label, "from", peer] => :receive(label, @peer_of(number, peer))
     ["receive", label] => :receive(label, none)
@@ -223,18 +223,22 @@ fn Parser.condition_of(self, controller: Size, words: [Str]) -> Condition {
   @conditions.get((controller, words.join(" "))) else fail Mistake.unknown_condition
 }
 
-fn Parser.switch(edit self, controller: Size, words: [Str], is_on: Bool) -> Written {
-  condition = match (@scripts[controller].conditions.size, words.size) {
+// An `on` or `off` needn't name its controller's only condition.
+fn Parser.switched_condition(self, controller: Size, words: [Str]) -> Condition {
+  match (@scripts[controller].conditions.size, words.size) {
     (0, _) => fail Mistake.relay_has_condition
     (1, 0) => Condition { controller, number: 0 }
     (_, 0) => fail Mistake.unnamed_condition
     else => @condition_of(controller, words)
   }
+}
 
-  if is_on == @conditions_on.has(condition) {
-    fail if is_on { Mistake.already_on } else { Mistake.already_off }
-  }
+fn Parser.turn_on(edit self, condition: Condition) -> Written {
+  if not @conditions_on.add(condition) { fail Mistake.already_on }
+  :on(condition.number)
+}
 
-  if is_on { _ = @conditions_on.add(condition) } else { _ = @conditions_on.swap_remove(condition) }
-  if is_on { :on(condition.number) } else { :off(condition.number) }
+fn Parser.turn_off(edit self, condition: Condition) -> Written {
+  if not @conditions_on.swap_remove(condition) { fail Mistake.already_off }
+  :off(condition.number)
 }
