@@ -209,6 +209,45 @@ pub fn earliest(overlaps: Set<List<Size>>) -> List<Size>? {
   least
 }
 
+// A story with what's wrong with its monitors.
+pub data Trial { story: Story, cuts: Map<Size, Size>, unplugged: Size? }
+
+pub fn random_trial(edit rng: random.Rng) -> Trial {
+  var story = random_story(edit rng, rng.between(0, 3)), cuts = Map<Size, Size>()
+  count = story.steps.size
+  if rng.chance(0.1) { story = story.with_stray_message(edit rng) }
+  if rng.chance(0.1) { story.has_end[rng.below(count)] = false }
+  if rng.chance(0.2) { cuts[rng.below(count)] = rng.below(12) }
+  Trial { story, cuts, unplugged: if rng.chance(0.2) { rng.below(count) } else { none } }
+}
+
+pub fn Trial.options(self, edit rng: random.Rng) -> Text {
+  var options = "--seed {rng.below(1000)} --loss {rng.below(4) * 30}"
+  for number, cut in @cuts { options.add(" --cut c{number}={cut}") }
+  if @unplugged is some(number) { options.add(" --unplug c{number}") }
+  options
+}
+
+// What the model says of one hazard, without knowing of any other, and without line numbers.
+pub fn Trial.verdict(self, watches: [Watch]) -> Text {
+  is_severed = watches.any(watch => watch.controller == @unplugged)
+    and watches.any(watch => watch.controller != @unplugged)
+  if earliest(Story { ..@story, watches }.overlaps(@cuts)) is some(indexes) and not is_severed {
+    intervals = List.filled_by(watches.size, at => "{watches[at].text()} #{indexes[at] + 1}")
+    return "POSSIBLE OVERLAP: {intervals.join(", ")}"
+  }
+
+  if @is_missing_history() or @unplugged is not none { return "UNDECIDED" }
+  never_on = watches.filter(watch => @story.interval_count(watch) == 0).map(watch => watch.text())
+  if never_on.is_empty() { "ALL CLEAR" } else { "ALL CLEAR (never on: {never_on.join(", ")})" }
+}
+
+pub fn Trial.is_missing_history(self) -> Bool {
+  @story.stalls()
+    or @story.has_end.has(false)
+    or @cuts.any((number, cut) => cut <= @story.steps[number].size)
+}
+
 // Leaves out the sender of about half of the receives.
 pub fn with_short_receives(lines: [Str], edit rng: random.Rng) -> List<Text> {
   lines.map(line => copy if rng.chance(0.5) { line.cut_text(" from ").0 } else { line })
