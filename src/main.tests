@@ -2,12 +2,11 @@
 import random
 import server/scenarios { CommandResult, run_command }
 import ./model { never_received, random_trial, with_senders_typed_in, with_short_receives }
+import ./command/cells {
+  handover, hasty, hasty_verdict, hot_arm, hot_arm_summary, in_order, open_clamp, safe, turns,
+}
 
-const safe: Str = embed "../examples/safe.cell"
-const hasty: Str = embed "../examples/hasty.cell"
-const turns: Str = embed "../examples/turns.cell"
-
-fn with_tool(scene: fn()) {
+pub fn with_tool(scene: fn()) {
   scenarios.run(
     main,
     autostart: false,
@@ -17,16 +16,16 @@ fn with_tool(scene: fn()) {
 }
 
 // Expects this code and this output, up to the last line's counts, which depend on the seed.
-fn expect_verdict(ran: CommandResult, code: Int, verdict: Str) {
+pub fn expect_verdict(ran: CommandResult, code: Int, verdict: Str) {
   expect ran.stdout.cut_text("\nToken: ").0 == verdict
   expect ran.exit_code == code and ran.stderr == ""
 }
 
-fn printed(exit_code: Int, lines: Str) -> CommandResult {
+pub fn printed(exit_code: Int, lines: Str) -> CommandResult {
   CommandResult { exit_code, stdout: "{lines}\n" }
 }
 
-fn refusal(message: Str) -> CommandResult {
+pub fn refusal(message: Str) -> CommandResult {
   CommandResult { exit_code: 2, stderr: "overlap: {message}\n" }
 }
 
@@ -39,18 +38,6 @@ const safe_verdict = """
       right -> plc: parked (sent at line 32, received at line 19)
       plc -> clamp: release (sent at line 20, received at line 10)
   There is no other interval of right moving.
-  """
-
-const hasty_verdict = """
-  POSSIBLE OVERLAP: no messages keep these apart.
-    clamp open #2 (lines 11-12)
-    left moving #1 (lines 24-26)
-    right moving #1 (lines 30-32)
-  They all hold at once if each controller gets this far and pauses:
-    clamp after line 11
-    left after line 25
-    right after line 31
-    plc after line 20
   """
 
 test "a safe cell gets the messages that keep it safe" with scenarios {
@@ -139,25 +126,6 @@ test "a file that's cut short at any byte is never an all clear" with scenarios 
   })
 }
 
-test "bad input is refused, with no verdict" with scenarios {
-  with_tool(() => {
-    expect run_command("x") == refusal("\"x\": no such file or folder")
-    expect run_command("-", input: "watch a hot\na: off")
-      == refusal("line 2: the condition is already off")
-    expect run_command("-", input: "")
-      == refusal("line 1: expected at least one `watch NAME CONDITION` by here")
-  })
-}
-
-test "events that follow a comment and a lone CR aren't dropped" with scenarios {
-  input = "watch clamp open\nwatch arm moving\narm: on\narm: end\n"
-    + "# Reload.\rclamp: on\rclamp: off\nclamp: end\n"
-  with_tool(() => {
-    expect run_command("-", input: input)
-      == refusal("line 5: this has a line break that isn't LF or CR LF")
-  })
-}
-
 test "a bad network changes the counts, and not the verdict" with scenarios {
   options = "--seed {each(-1, 2)} --loss {each(0, 90)} --duplicates {each(0, 100)}"
   with_tool(() => {
@@ -201,17 +169,6 @@ test "a monitor that can't be reached leaves the verdict undecided" with scenari
   })
 }
 
-test "bad options are refused" with scenarios {
-  with_tool(() => {
-    expect run_command("safe {each("--unplug press", "--cut press=1")}")
-      == refusal("no controller is named press")
-    for options in ["--loss 101", "--duplicates -1", "--cut plc", "--cut plc=-1"] {
-      ran = run_command("safe {options}")
-      expect ran.exit_code == 2 and ran.stdout == ""
-    }
-  })
-}
-
 test "a trace shows a lost token being resent, and a repeated one being ignored" with scenarios {
   with_tool(() => expect_verdict(run_command("hasty --trace --loss 40 --seed 3"), 1, """
     tick 12: clamp -> left: token 1 [#1 #1 #1]
@@ -230,38 +187,12 @@ test "a trace shows a lost token being resent, and a repeated one being ignored"
     """))
 }
 
-test "a file with any byte changed gets a verdict or an error" (position: u16, byte: u8)
-    with scenarios {
-  var damaged = copy each(safe, turns).bytes
-  damaged[Int(position) % damaged.size] = byte
-  with_tool(() => {
-    scenarios.write_file("damaged", damaged)
-    ran = run_command("damaged")
-    expect ran.exit_code <= 3 and ran.stdout.is_empty() == (ran.exit_code == 2)
-  })
-}
-
 test "a brief report is one line, about the hazard `all`" with scenarios {
   with_tool(() => {
     expect run_command("safe --brief") == printed(0, "all: ALL CLEAR")
     expect run_command("safe --brief --unplug right") == printed(3, "all: UNDECIDED")
   })
 }
-
-const hot_arm = """
-  watch arm moving
-  watch door open
-  watch arm hot
-  arm: on hot
-  arm: on moving
-  arm: off moving
-  arm: end
-  door: on
-  door: off
-  door: end
-  """
-
-const hot_arm_summary = "all: POSSIBLE OVERLAP: arm moving #1 (lines 5-6), door open #1 (lines 8-9), arm hot #1 (from line 4)"
 
 test "a brief overlap gives its intervals in the order declared" with scenarios {
   with_tool(() => expect run_command("- --brief", input: hot_arm) == printed(1, hot_arm_summary))
@@ -282,13 +213,6 @@ test "a brief report says what's missing, whatever the verdict" with scenarios {
         arm's history was cut after 1 event
         door's history was cut after 2 events
       """)
-  })
-}
-
-test "a bare `off` among several conditions is refused" with scenarios {
-  with_tool(() => {
-    expect run_command("-", input: hot_arm.replace("off moving", "off"))
-      == refusal("line 6: this controller has several conditions, so say which one")
   })
 }
 
@@ -336,25 +260,6 @@ test "with hazard lines, each line of a trace begins with its hazard's name" wit
   })
 }
 
-const open_clamp = """
-  watch clamp open
-  watch left moving
-  watch right moving
-  hazard crash: left moving, right moving
-  hazard pinch-left: clamp open, left moving
-  hazard pinch-right: right moving, clamp open
-  clamp: on
-  clamp: end
-  left: on
-  left: off
-  left: send done to right
-  left: end
-  right: receive done from left
-  right: on moving
-  right: off moving
-  right: end
-  """
-
 test "robots that take turns can each overlap a clamp that stays open" with scenarios {
   with_tool(
     () => expect run_command("- --brief", input: open_clamp) == printed(1, """
@@ -379,37 +284,6 @@ test "an overlap outranks an undecided hazard, and missing history is listed onc
       .starts_with("{summary}\n\nHazard crash:\nUNDECIDED: ")
   })
 }
-
-test "a mistyped condition in a hazard is refused" with scenarios {
-  with_tool(() => {
-    expect run_command("-", input: open_clamp.replace("open, left moving", "open, left movng"))
-      == refusal("line 5: this names a condition that isn't declared")
-  })
-}
-
-const in_order = """
-  watch clamp wide open
-  watch left moving
-  watch left gripper open
-  watch right moving
-  hazard pinch: clamp wide open, right moving
-  hazard drop: left moving, left gripper open
-  hazard crash: left moving, right moving
-  clamp: on wide open
-  clamp: off
-  clamp: send closed to left
-  clamp: end
-  left: receive closed from clamp
-  left: on gripper open
-  left: off gripper open
-  left: on moving
-  left: off moving
-  left: send go to right
-  left: end
-  right: receive go from left
-  right: on
-  right: end
-  """
 
 test "a controller that a hazard doesn't name still carries order" with scenarios {
   with_tool(() => {
@@ -481,14 +355,6 @@ test "a hazard's trace and full report are the same when it's checked alone" wit
     expect together.cut_text("Hazard pinch:").1 == alone.cut_text("Hazard pinch:").1
     expect together.contains(alone.cut_text("pinch: POSSIBLE").0)
     expect together.starts_with(run_command("turns --trace --brief").stdout)
-  })
-}
-
-test "an unknown hazard is refused, before any trace" with scenarios {
-  name = each("pinc", "all")
-  with_tool(() => {
-    expect run_command("turns --trace --hazard crash --hazard {name}")
-      == refusal("no hazard is named {name}")
   })
 }
 
@@ -677,25 +543,6 @@ test "the first short receive whose label isn't sent to its controller is refuse
   })
 }
 
-test "a send still needs its `to`" with scenarios {
-  input = """
-    watch clamp open
-    watch left moving
-    clamp: on
-    clamp: off
-    clamp: send closed
-    clamp: end
-    left: receive closed from clamp
-    left: on
-    left: end
-    """
-  with_tool(() => {
-    expect run_command("- --brief", input: input) == refusal(
-      "line 5: expected on, off, end, `send LABEL to NAME` or `receive LABEL [from NAME]`"
-    )
-  })
-}
-
 // Taking the clamp's message would give an all clear, and taking the plc's an overlap.
 test "a short receive that could take either of two controllers' messages is refused"
     with scenarios {
@@ -816,89 +663,6 @@ test "short receives get the output that they would with their senders typed in"
   })
 }
 
-const two_cycles = """
-  watch a x
-  watch b y
-  a: on
-  a: off
-  a: send go to b
-  # cycle 2
-  a: on
-  a: off
-  a: end
-  b: receive go
-  b: on
-  b: end
-  """
-
-test "damage that begins in a comment can't erase the events after it" with scenarios {
-  (before, some(after)) = two_cycles.cut_text("cycle 2\na: on\na: off") else panic("it's there")
-  damaged = concat([before, List.filled(20, each(u8(0), u8(255))), after])
-  with_tool(() => {
-    expect run_command("- --brief", input: two_cycles).exit_code == 1
-    scenarios.write_file("damaged", damaged)
-    expect run_command("damaged --brief")
-      == refusal("line 6: this has a zero byte or a byte of 255, so damage may have erased events")
-  })
-}
-
-const comment_advice = "a word can't contain `#`; for a comment, begin the line with `#` or put a space on each side of it"
-
-test "a `#` in a label doesn't cut off the receive's sender" with scenarios {
-  input = """
-    watch a x
-    watch b y
-    relay c
-    a: on
-    a: off
-    a: send go to b
-    a: end
-    b: receive go#2 from c
-    b: on
-    b: end
-    c: end
-    """
-  with_tool(() => {
-    expect run_command("- --brief", input: input) == refusal("line 8: {comment_advice}")
-  })
-}
-
-test "a `#` in a condition doesn't cut off the rest of its hazard" with scenarios {
-  input = """
-    watch door open
-    watch arm axis
-    hazard h: arm axis #1 moving, door open
-    arm: on
-    arm: off
-    arm: send parked to door
-    arm: end
-    door: receive parked from arm
-    door: on
-    door: end
-    """
-  with_tool(() => {
-    expect run_command("- --brief", input: input) == refusal("line 3: {comment_advice}")
-  })
-}
-
-test "a comment may fill its line, or follow a `#` that stands alone" with scenarios {
-  input = """
-    #cell #4
-    watch a x # axis #1
-    watch b y\t#\tdoor
-    a: on #
-    a: off
-      #a: on
-    a: send go to b
-    a: end
-    b: receive go from a # or go#2
-    b: on
-    b: end
-    """
-  file = each("", "\u{feff}") + input.replace("\n", each("\n", "\r\n"))
-  with_tool(() => expect run_command("- --brief", input: file) == printed(0, "all: ALL CLEAR"))
-}
-
 const mistyped_send = """
   watch a x
   watch b y
@@ -1000,19 +764,6 @@ test "both warnings are only about an all clear that was checked" with scenarios
     expect run_command("- --brief --hazard busy", input: input) == printed(1, busy)
   })
 }
-
-// The clamp closes, and only then tells the arm to move.
-const handover = """
-  watch clamp open
-  watch arm moving
-  clamp: on
-  clamp: off
-  clamp: send closed to arm
-  clamp: end
-  arm: receive closed from clamp
-  arm: on
-  arm: end
-  """
 
 test "an overlap's pauses list the watched controllers, and then the relays" with scenarios {
   input = """
@@ -1152,19 +903,5 @@ test "a brief trace has a whole run for each hazard, from its first condition's 
       one: POSSIBLE OVERLAP: a x #1 (from line 5), b y #1 (from line 7)
       two: POSSIBLE OVERLAP: b y #1 (from line 7), a x #1 (from line 5)
       """)
-  })
-}
-
-test "a file without hazard lines has no hazard but `all`" with scenarios {
-  with_tool(() => {
-    expect run_command("- --trace --hazard pinch", input: handover)
-      == refusal("no hazard is named pinch")
-  })
-}
-
-test "damage is reported before a misplaced `#` on the same line" with scenarios {
-  with_tool(() => {
-    expect run_command("-", input: "watch a x\na: on#1 \u{0}\na: end\n")
-      == refusal("line 2: this has a zero byte or a byte of 255, so damage may have erased events")
   })
 }
