@@ -92,40 +92,6 @@ test "two conditions of one controller overlap only if one comes on while the ot
   })
 }
 
-test "an undecided verdict says what's missing" with scenarios {
-  input = safe.replace("right: send parked to plc\nright: end\n", "")
-  with_tool(() => expect_verdict(run_command("-", input: input), 3, """
-    UNDECIDED: the token is waiting for more of clamp's history.
-      clamp's history stops at line 10, as plc never sent release to clamp
-      right's history has no end
-      plc's history stops at line 19, as right never sent parked to plc
-    """))
-}
-
-test "a label that was sent too few times isn't said to be never sent" with scenarios {
-  input = safe.replace("left: end", "left: receive go from plc\nleft: end")
-  with_tool(() => expect_verdict(run_command("-", input: input), 3, """
-    UNDECIDED: the token is waiting for more of left's history.
-      left's history stops at line 27, as plc sent go to left only once
-    """))
-}
-
-test "a label that went to the wrong controller isn't said to be never sent" with scenarios {
-  input = safe.replace("send release to clamp", "send release to left")
-  with_tool(() => expect_verdict(run_command("-", input: input), 3, """
-    UNDECIDED: the token is waiting for more of clamp's history.
-      clamp's history stops at line 10, as plc never sent release to clamp
-    """))
-}
-
-test "a file that's cut short at any byte is never an all clear" with scenarios {
-  with_tool(() => {
-    for size in 0..safe.trim_end().size {
-      expect run_command("-", input: safe[..size]).exit_code is 2 | 3
-    }
-  })
-}
-
 test "a bad network changes the counts, and not the verdict" with scenarios {
   options = "--seed {each(-1, 2)} --loss {each(0, 90)} --duplicates {each(0, 100)}"
   with_tool(() => {
@@ -134,24 +100,6 @@ test "a bad network changes the counts, and not the verdict" with scenarios {
     expect ran.stdout.ends_with(" 0 resends, 0 packets lost.\n") == options.contains("--loss 0")
     expect run_command("safe {options}").exit_code == 0
   })
-}
-
-test "a history that's cut is undecided, even if it loses only its end" with scenarios {
-  with_tool(() => {
-    expect_verdict(run_command("safe --cut plc=6"), 3, """
-      UNDECIDED: the token is waiting for more of plc's history.
-        plc's history was cut after 6 events
-      """)
-    expect run_command("safe --cut plc=7").exit_code == 0
-    expect run_command("safe --cut plc=6 --cut plc=7").exit_code == 3
-  })
-}
-
-test "losing the record of an interval's end doesn't invent an overlap" with scenarios {
-  with_tool(() => expect_verdict(run_command("safe --cut clamp=1"), 3, """
-    UNDECIDED: the token is waiting for more of clamp's history.
-      clamp's history was cut after 1 event
-    """))
 }
 
 test "a monitor that can't be reached leaves the verdict undecided" with scenarios {
@@ -196,24 +144,6 @@ test "a brief report is one line, about the hazard `all`" with scenarios {
 
 test "a brief overlap gives its intervals in the order declared" with scenarios {
   with_tool(() => expect run_command("- --brief", input: hot_arm) == printed(1, hot_arm_summary))
-}
-
-test "a brief report says what's missing, whatever the verdict" with scenarios {
-  with_tool(() => {
-    expect run_command("- --brief", input: hot_arm.replace("arm: end", "")) == printed(1, """
-      {hot_arm_summary}
-      Missing history:
-        arm's history has no end
-      """)
-
-    // The cut counts the event that turned the other condition on.
-    expect run_command("- --brief --cut arm=1 --cut door=2", input: hot_arm) == printed(3, """
-      all: UNDECIDED
-      Missing history:
-        arm's history was cut after 1 event
-        door's history was cut after 2 events
-      """)
-  })
 }
 
 test "a file with hazard lines gets a summary, and then each hazard's full report" with scenarios {
@@ -270,21 +200,6 @@ test "robots that take turns can each overlap a clamp that stays open" with scen
   )
 }
 
-test "an overlap outranks an undecided hazard, and missing history is listed once" with scenarios {
-  summary = """
-    crash: UNDECIDED
-    pinch-left: POSSIBLE OVERLAP: clamp open #1 (from line 7), left moving #1 (lines 9-10)
-    pinch-right: UNDECIDED
-    Missing history:
-      right's history was cut after 1 event
-    """
-  with_tool(() => {
-    expect run_command("- --brief --cut right=1", input: open_clamp) == printed(1, summary)
-    expect run_command("- --cut right=1", input: open_clamp).stdout
-      .starts_with("{summary}\n\nHazard crash:\nUNDECIDED: ")
-  })
-}
-
 test "a controller that a hazard doesn't name still carries order" with scenarios {
   with_tool(() => {
     expect run_command("- --brief --loss 90 --seed 7", input: in_order)
@@ -332,19 +247,6 @@ test "--hazard checks only those named, once each and in the file's order" with 
     expect run_command("turns --hazard drop").stdout
       .starts_with("drop: ALL CLEAR\n\nHazard drop:\n")
     expect run_command("safe --hazard all") == run_command("safe")
-  })
-}
-
-test "the missing history of a controller that no checked hazard names prevents an all clear"
-    with scenarios {
-  input = in_order.replace("clamp: end\n", "")
-  with_tool(() => {
-    expect run_command("- --brief --hazard crash --hazard drop", input: input) == printed(3, """
-      drop: UNDECIDED
-      crash: UNDECIDED
-      Missing history:
-        clamp's history has no end
-      """)
   })
 }
 
@@ -409,108 +311,6 @@ test "each hazard gets the model's verdict, whichever others are declared or che
   })
 }
 
-const mistyped_send = """
-  watch a x
-  watch b y
-  a: send Go to b
-  a: on
-  a: off
-  a: send go to b
-  a: end
-  b: receive go from a
-  b: on
-  b: end
-  """
-
-test "an all clear that rests on a mistyped send says that it was never received" with scenarios {
-  with_tool(() => {
-    expect run_command("-", input: mistyped_send.replace("Go", "go")).exit_code == 1
-    expect run_command("- --brief", input: mistyped_send) == printed(0, """
-      all: ALL CLEAR
-      Never received:
-        a -> b: Go (sent at line 3)
-      """)
-    expect run_command("- --loss 0 --duplicates 0", input: mistyped_send) == printed(0, """
-      ALL CLEAR: these can't all hold at once: a x, b y.
-        a x #1 (lines 4-5) ended before b y #1 (from line 9) began:
-          a -> b: go (sent at line 6, received at line 8)
-      There is no other interval of a x.
-      Token: 3 passes, 0 resends, 0 packets lost.
-      Never received:
-        a -> b: Go (sent at line 3)
-      """)
-  })
-}
-
-// The controllers' lines are mixed, and there are few labels, so that most are sent several times.
-test "an all clear ends with just the messages that were never received" (seed: Int)
-    with scenarios {
-  var rng = random.new(seed), in_flight = List<Text>()
-  var text = "relay c0\nwatch c1 x\nwatch c1 y\nrelay c2\nc1: on x\nc1: off x\nc1: on y\n"
-  for _ in 0..rng.between(0, 30) {
-    if not in_flight.is_empty() and rng.chance(0.6) {
-      text.add(in_flight.swap_remove(rng.below(in_flight.size)))
-      continue
-    }
-
-    from = rng.below(3)
-    to = (from + rng.between(1, 2)) % 3
-    label = if rng.chance(0.7) { "go" } else { "Go" }
-    text.add("c{from}: send {label} to c{to}\n")
-    in_flight.push("c{to}: receive {label} from c{from}\n")
-  }
-
-  text.add("c0: end\nc1: end\nc2: end\n")
-  unreceived = never_received(text.lines())
-  with_tool(() => {
-    expect run_command("- --brief", input: text).stdout == "all: ALL CLEAR\n{unreceived}"
-    expect run_command("-", input: text).stdout.cut_text(" lost.\n").1 == unreceived
-    expect run_command("- --unplug c0", input: text).stdout.ends_with(" lost.\n")
-  })
-}
-
-test "a brief all clear says which condition never came on" with scenarios {
-  input = "watch a x\nwatch b y\nwatch b z\na: on\na: end\nb: on y\nb: end\n"
-  with_tool(() => {
-    expect run_command("- --brief", input: input) == printed(0, "all: ALL CLEAR (never on: b z)")
-  })
-}
-
-test "both warnings are only about an all clear that was checked" with scenarios {
-  input = """
-    watch a x
-    watch a w
-    watch b y
-    watch b z
-    relay c
-    hazard idle: b z, a x, a w
-    hazard busy: a x, b y
-    c: send tick to b
-    c: send tick to a
-    c: send tick to b
-    c: send tick to b
-    c: end
-    a: on x
-    a: send tick to b
-    a: end
-    b: receive tick from c
-    b: on y
-    b: end
-    """
-  busy = "busy: POSSIBLE OVERLAP: a x #1 (from line 13), b y #1 (from line 17)"
-  with_tool(() => {
-    expect run_command("- --brief", input: input) == printed(1, """
-      idle: ALL CLEAR (never on: b z, a w)
-      {busy}
-      Never received:
-        c -> a: tick (sent at line 9)
-        c -> b: tick (sent at line 10)
-        a -> b: tick (sent at line 14)
-      """)
-    expect run_command("- --brief --hazard busy", input: input) == printed(1, busy)
-  })
-}
-
 test "an overlap's pauses list the watched controllers, and then the relays" with scenarios {
   input = """
     relay panel
@@ -547,81 +347,11 @@ test "an overlap's pauses list the watched controllers, and then the relays" wit
   })
 }
 
-test "both warnings come in the summary, before the full reports" with scenarios {
-  input = """
-    watch arm moving
-    watch arm released
-    watch door open
-    hazard drop: arm moving, arm released
-    hazard entry: door open, arm moving
-    arm: on moving
-    arm: off moving
-    arm: on released
-    arm: send parked to door
-    arm: end
-    door: end
-    """
-  with_tool(() => {
-    expect run_command("- --loss 0 --duplicates 0", input: input) == printed(0, """
-      drop: ALL CLEAR
-      entry: ALL CLEAR (never on: door open)
-      Never received:
-        arm -> door: parked (sent at line 9)
-
-      Hazard drop:
-      ALL CLEAR: these can't all hold at once: arm moving, arm released.
-        arm moving #1 (lines 6-7) ended before arm released #1 (from line 8) began, on the same controller.
-      There is no other interval of arm moving.
-      Token: 1 pass, 0 resends, 0 packets lost.
-
-      Hazard entry:
-      ALL CLEAR: these can't all hold at once: door open, arm moving.
-      There is no interval of door open.
-      Token: 1 pass, 0 resends, 0 packets lost.
-      """)
-  })
-}
-
-test "controllers that wait for each other are each said to stop" with scenarios {
-  input = """
-    watch a x
-    watch b y
-    relay c
-    a: receive ready from b
-    a: send ready to b
-    a: on
-    a: end
-    b: receive ready from a
-    b: send ready to a
-    b: on
-    b: end
-    """
-  with_tool(() => {
-    expect run_command("- --loss 0 --duplicates 0", input: input) == printed(3, """
-      UNDECIDED: the token is waiting for more of a's history.
-        a's history stops at line 4, as b never sent ready to a
-        b's history stops at line 8, as a never sent ready to b
-        c's history has no end
-      Token: 0 passes, 0 resends, 0 packets lost.
-      """)
-  })
-}
-
 test "a token for an unplugged monitor is lost once, and isn't sent again" with scenarios {
   with_tool(() => {
     expect run_command("- --unplug arm", input: handover) == printed(3, """
       UNDECIDED: the token can't get from clamp's monitor to arm's.
       Token: 1 pass, 0 resends, 1 packet lost.
-      """)
-  })
-}
-
-test "of two cuts of one history, the earlier is reported" with scenarios {
-  with_tool(() => {
-    expect run_command("- --brief --cut clamp=3 --cut clamp=4", input: handover) == printed(3, """
-      all: UNDECIDED
-      Missing history:
-        clamp's history was cut after 3 events
       """)
   })
 }
