@@ -28,17 +28,7 @@ test "a mistyped condition in a hazard is refused" with scenarios {
 }
 
 test "a send still needs its `to`" with scenarios {
-  input = """
-    watch clamp open
-    watch left moving
-    clamp: on
-    clamp: off
-    clamp: send closed
-    clamp: end
-    left: receive closed from clamp
-    left: on
-    left: end
-    """
+  input = handover.replace("send closed to arm", "send closed")
   with_tool(() => {
     expect run_command("- --brief", input: input) == refusal(
       "line 5: expected on, off, end, `send LABEL to NAME` or `receive LABEL [from NAME]`"

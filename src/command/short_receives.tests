@@ -3,6 +3,15 @@ import random
 import server/scenarios { run_command }
 import ../main { printed, refusal, with_tool }
 import ../model { random_trial, with_senders_typed_in, with_short_receives }
+import ./cells { handover }
+
+// The arm's `receive closed` is line 7.
+const short_handover: Text = handover.replace(" from clamp", "")
+
+// Declares a relay, which moves the cell's events down a line, and puts its own events last.
+fn with_plc(cell: Str, events: Str) -> Text {
+  cell.replace("watch arm moving", "watch arm moving\nrelay plc") + "\n{events}\nplc: end"
+}
 
 test "an all clear names both ends of a short receive's message" with scenarios {
   input = """
@@ -122,41 +131,18 @@ test "a label that's passed along has its own sender at each controller" with sc
 }
 
 test "a short receive whose label is sent too few times leaves missing history" with scenarios {
-  input = """
-    watch clamp open
-    watch left moving
-    clamp: on
-    clamp: off
-    clamp: send closed to left
-    clamp: end
-    left: receive closed
-    left: on
-    left: off
-    left: receive closed
-    left: end
-    """
+  input = short_handover.replace("arm: end", "arm: off\narm: receive closed\narm: end")
   with_tool(() => {
     expect run_command("- --brief", input: input) == printed(3, """
       all: UNDECIDED
       Missing history:
-        left's history stops at line 10, as clamp sent closed to left only once
+        arm's history stops at line 10, as clamp sent closed to arm only once
       """)
   })
 }
 
 test "a cut doesn't hide a short receive's sender" with scenarios {
-  input = """
-    watch clamp open
-    watch left moving
-    clamp: on
-    clamp: off
-    clamp: send closed to left
-    clamp: end
-    left: receive closed
-    left: on
-    left: off
-    left: end
-    """
+  input = short_handover.replace("arm: end", "arm: off\narm: end")
   with_tool(() => {
     expect run_command("- --brief --cut clamp=1", input: input) == printed(3, """
       all: UNDECIDED
@@ -166,42 +152,19 @@ test "a cut doesn't hide a short receive's sender" with scenarios {
   })
 }
 
-// The `go` may really have come from a panel, but only a `from` can show that its log is missing.
+// The message may really have come from a panel, but only a `from` can show that its log is
+// missing.
 test "a short receive can't tell that its real sender's log was left out" with scenarios {
-  input = """
-    watch clamp open
-    watch arm moving
-    clamp: on
-    clamp: off
-    clamp: send go to arm
-    clamp: end
-    arm: receive go
-    arm: on
-    arm: end
-    """
   with_tool(() => {
-    expect run_command("- --brief", input: input) == printed(0, "all: ALL CLEAR")
-    expect run_command("- --brief", input: input.replace("receive go", "receive go from panel"))
+    expect run_command("- --brief", input: short_handover) == printed(0, "all: ALL CLEAR")
+    expect run_command("- --brief", input: handover.replace("from clamp", "from panel"))
       == refusal("line 7: this names a controller that isn't declared")
   })
 }
 
 test "the first short receive whose label isn't sent to its controller is refused" with scenarios {
-  input = """
-    watch clamp open
-    watch left moving
-    relay plc
-    clamp: on
-    clamp: off
-    clamp: send closed to plc
-    clamp: end
-    left: receive closed
-    left: on
-    left: end
-    plc: receive closed
-    plc: receive ready
-    plc: end
-    """
+  input =
+    with_plc(short_handover.replace("to arm", "to plc"), "plc: receive closed\nplc: receive ready")
   with_tool(() => {
     expect run_command("- --brief", input: input) == refusal(
       "line 8: can't work out the sender, as no line sends this label to this controller"
@@ -212,28 +175,19 @@ test "the first short receive whose label isn't sent to its controller is refuse
 // Taking the clamp's message would give an all clear, and taking the plc's an overlap.
 test "a short receive that could take either of two controllers' messages is refused"
     with scenarios {
-  input = """
-    watch clamp open
-    watch left moving
-    relay plc
-    clamp: on
-    clamp: off
-    clamp: send go to left
-    clamp: end
-    left: receive go
-    left: on
-    left: end
-    plc: send go to left
-    plc: end
-    """
+  input = with_plc(short_handover, "plc: send closed to arm")
   with_tool(() => {
     expect run_command("- {each("", "--trace", "--cut plc=0")}", input: input) == refusal(
       "line 8: can't work out the sender, as several controllers send this label to this one"
     )
-    expect run_command("-", input: input.replace("receive go", "receive go from clamp")).exit_code
-      == 0
-    expect run_command("-", input: input.replace("receive go", "receive go from plc")).exit_code
-      == 1
+    expect run_command(
+      "-",
+      input: input.replace("receive closed", "receive closed from clamp"),
+    ).exit_code == 0
+    expect run_command(
+      "-",
+      input: input.replace("receive closed", "receive closed from plc"),
+    ).exit_code == 1
   })
 }
 
