@@ -1,8 +1,4 @@
-fn history_of(records: [Record]) -> History {
-  var history = History.new()
-  for record in records { history.add(record) }
-  history
-}
+import ./helpers { history_of }
 
 test "an interval ends at the number of the event that ended it" {
   clock = VectorClock.new()

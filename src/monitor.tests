@@ -1,14 +1,10 @@
-import ./helpers { hazard_of }
+import ./helpers { both, clock_of }
 import ./token { IntervalId }
-import ./vector_clock { VectorClock }
-
-const both = hazard_of([0, 1])
 
 // Returns two monitors, and the packet in which the first passes on the token.
 fn first_pass() -> (Monitor, Monitor, Packet) {
-  var first = Monitor.new(0, both, 2), clock = VectorClock.new()
-  clock.tick(0)
-  [packet] = first.on_record(both, :began(0, clock)) else panic("the token should move on")
+  var first = Monitor.new(0, both, 2)
+  [packet] = first.on_record(both, :began(0, clock_of([1]))) else panic("the token should move on")
   (first, Monitor.new(1, both, 2), packet)
 }
 
@@ -30,7 +26,7 @@ test "a monitor keeps the token until its history can answer" {
   var (_, second, packet) = first_pass()
   expect second.on_packet(both, packet) == [acknowledgment(1)]
   expect second.on_record(both, :message).is_empty() and second.custody is :holding(_)
-  expect second.on_record(both, :began(0, VectorClock.new())).is_empty()
+  expect second.on_record(both, :began(0, clock_of([]))).is_empty()
   expect second.custody == :decided(:overlap([0, 0]))
 }
 
@@ -54,11 +50,9 @@ test "a token that comes back stands in for a lost acknowledgment" {
 
 test "a monitor remembers why it discarded an interval" {
   var (first, second, packet) = first_pass()
-  var clock = VectorClock.new()
-  for controller in [0, 0, 0, 1, 1] { clock.tick(controller) }
   _ = first.on_record(both, :ended(0))
   _ = second.on_record(both, :message)
-  _ = second.on_record(both, :began(0, clock))
+  _ = second.on_record(both, :began(0, clock_of([3, 2])))
   _ = first.on_packet(both, second.on_packet(both, packet)[1])
 
   interval = IntervalId { seat: 0, index: 0 }

@@ -1,4 +1,4 @@
-import ./helpers { hazard_of }
+import ./helpers { both }
 import ./token { Token }
 
 // Sends one token on each of 1,000 hops. Returns the hops that arrived, in order, and how many
@@ -6,7 +6,7 @@ import ./token { Token }
 fn send_many(faults: Faults) -> (List<Size>, Int) {
   var network = Network.new(faults), arrived = List<Size>(), timeouts = 0
   for hop in 0..1000 {
-    _ = network.send(Packet { from: 0, to: 1, hop, body: :token(Token.new(hazard_of([0, 1]), 2)) })
+    _ = network.send(Packet { from: 0, to: 1, hop, body: :token(Token.new(both, 2)) })
   }
 
   while network.next() is some(occurrence) {

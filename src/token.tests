@@ -1,24 +1,8 @@
-import ./helpers { hazard_of }
+import ./helpers { both, clock_of, hazard_of, history_of }
 import ./history { Record }
-import ./vector_clock { VectorClock }
-
-const both = hazard_of([0, 1])
 
 // The record of a beginning, at which these many events of each controller had been heard of.
-fn began(counts: [Size]) -> Record {
-  var clock = VectorClock.new()
-  for controller, count in counts {
-    for _ in 0..count { clock.tick(controller) }
-  }
-
-  :began(0, clock)
-}
-
-fn history_of(records: [Record]) -> History {
-  var history = History.new()
-  for record in records { history.add(record) }
-  history
-}
+fn began(counts: [Size]) -> Record { :began(0, clock_of(counts)) }
 
 // Carries a token around by hand, until it has a verdict or has to wait where it is.
 fn carry(hazard: Hazard, histories: [History]) -> Next {

@@ -1,17 +1,16 @@
-fn after_events_at(controllers: [Size]) -> VectorClock {
-  var clock = VectorClock.new()
-  for controller in controllers { clock.tick(controller) }
-  clock
-}
+import ./helpers { clock_of }
 
 test "a clock counts each controller's events apart" {
-  expect after_events_at([2, 0, 2]).counts == [1, 0, 2]
-  expect after_events_at([2, 0, 2]).heard_of(7) == 0
+  var clock = clock_of([0, 0, 1])
+  clock.tick(0)
+  clock.tick(2)
+  expect clock.counts == [1, 0, 2]
+  expect clock.heard_of(7) == 0
 }
 
 test "merging keeps the larger count, whichever clock is longer" {
-  short = after_events_at([0, 0, 1])
-  long = after_events_at([0, 1, 1, 2])
+  short = clock_of([2, 1])
+  long = clock_of([1, 2, 1])
   (first, second) = each((short, long), (long, short))
   var merged = copy first
   merged.merge(second)
