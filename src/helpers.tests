@@ -11,9 +11,7 @@ pub fn parse(text: [u8]) -> Description {
   parser.finish()
 }
 
-// Checks a file's first hazard.
-pub fn run_text(text: Str, faults: Faults, cuts: Cuts) -> Simulation {
-  description = parse(text)
+pub fn run_first_hazard(description: Description, faults: Faults, cuts: Cuts) -> Simulation {
   simulation.run(description.cell, description.hazards[0], faults, cuts)
 }
 

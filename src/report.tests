@@ -1,8 +1,9 @@
 // These tests read a printed report as an engineer would, and check it against the cell's file.
 import random
-import ./helpers { parse, run_text }
+import ./helpers { parse, run_first_hazard }
 import ./model { Story, random_story }
 import ./network { Faults }
+import ./simulation { Cuts }
 
 const digits = ascii_set("0123456789")
 
@@ -11,14 +12,12 @@ fn numbers_in(line: Str) -> List<Int> {
   line.split_in(ascii_set_where(c => not digits.has(c))).filter_map(word => word.to_int())
 }
 
-// Returns the report's lines, apart from the last one's counts.
-fn report_on(story: Story, seed: Int) -> List<Text> {
-  cell = parse(story.text()).cell
-  finished = run_text(story.text(), Faults { seed, loss: 30, duplicates: 30 }, Map())
-  Report { cell, simulation: finished }.in_full()
-    .cut_text("Token: ").0
-    .lines()
-    .map(line => copy line)
+// Returns the lines of a story's full report, apart from the last one's counts.
+fn report_on(story: Story, faults: Faults, cuts: Cuts = Map()) -> List<Text> {
+  description = parse(story.text())
+  simulation = run_first_hazard(description, faults, cuts)
+  report = Report { cell: description.cell, simulation }.in_full()
+  report.cut_text("Token: ").0.lines().map(line => copy line)
 }
 
 // Checks that a condition's nth `on` or `off` is on this line.
@@ -82,7 +81,7 @@ test "an all clear's messages are in the file, and rule out every combination" {
   extras = each(0, 1, 2)
   for seed in 0..2000 {
     story = random_story(edit rng, extras)
-    lines = report_on(story, seed)
+    lines = report_on(story, Faults { seed, loss: 30, duplicates: 30 })
     if not lines[0].starts_with("ALL CLEAR") { continue }
 
     source = story.text()
@@ -111,7 +110,7 @@ test "an overlap's pauses can be reached, and are inside the intervals that it n
   for seed in 0..2000 {
     var story = random_story(edit rng, extras)
     if seed >= 1000 { story = story.with_stray_message(edit rng) }
-    lines = report_on(story, seed)
+    lines = report_on(story, Faults { seed, loss: 30, duplicates: 30 })
     if not lines[0].starts_with("POSSIBLE OVERLAP") { continue }
 
     overlaps += 1
@@ -157,10 +156,8 @@ test "an undecided report names each missing history, and why it's missing" {
     story.has_end[shortened] = false
     if rng.chance(0.5) { cuts[rng.below(story.steps.size)] = rng.below(6) }
 
-    cell = parse(story.text()).cell
-    finished = run_text(story.text(), Faults { seed, loss: 30 }, cuts)
-    printed = Report { cell, simulation: finished }.in_full()
-    if not printed.starts_with("UNDECIDED") { continue }
+    lines = report_on(story, Faults { seed, loss: 30 }, cuts)
+    if not lines[0].starts_with("UNDECIDED") { continue }
 
     furthest = story.furthest()
     var expected = List<Text>()
@@ -187,7 +184,7 @@ test "an undecided report names each missing history, and why it's missing" {
       }
     }
 
-    expect printed.cut_text("Token: ").0.lines()[1..].join("\n") == expected.join("\n")
+    expect lines[1..].join("\n") == expected.join("\n")
   }
 
   expect reasons_seen.size == 5 and reasons_seen.all((_, count) => count >= 50)

@@ -1,5 +1,5 @@
 import random
-import ./helpers { hazard_of, parse, run_text }
+import ./helpers { hazard_of, parse, run_first_hazard }
 import ./model { Story, earliest, random_story }
 
 fn random_faults(edit rng: random.Rng) -> Faults {
@@ -7,7 +7,7 @@ fn random_faults(edit rng: random.Rng) -> Faults {
 }
 
 fn outcome_of(story: Story, faults: Faults, cuts: Cuts) -> Outcome {
-  simulation = run_text(story.text(), faults, cuts)
+  simulation = run_first_hazard(parse(story.text()), faults, cuts)
   expect simulation.monitors.count(monitor => monitor.custody is not :elsewhere) == 1
   simulation.outcome()
 }
@@ -114,16 +114,17 @@ test "an unplugged monitor never leads to an all clear, or to a wrong overlap" (
 const unrelated = "watch a x\nwatch b x\na: on\na: end\nb: on\nb: end"
 
 test "the token gets through a network that loses 99 packets in 100" {
-  simulation = run_text(unrelated, Faults { loss: 99 }, Map())
+  simulation = run_first_hazard(parse(unrelated), Faults { loss: 99 }, Map())
   expect simulation.outcome() == :decided(:overlap([0, 0])) and simulation.resend_count > 0
 }
 
 test "a network that loses everything leaves the verdict undecided" {
-  expect run_text(unrelated, Faults { loss: 100 }, Map()).outcome() == :undelivered(0, 1)
+  expect run_first_hazard(parse(unrelated), Faults { loss: 100 }, Map()).outcome()
+    == :undelivered(0, 1)
 }
 
 test "a verdict counts even if an earlier monitor never got its acknowledgment" {
-  var simulation = run_text(unrelated, Faults { loss: 100 }, Map())
+  var simulation = run_first_hazard(parse(unrelated), Faults { loss: 100 }, Map())
   [token] = simulation.monitors[0].on_timeout(1) else panic("the token should be sent again")
   _ = simulation.monitors[1].on_packet(simulation.hazard, token)
   expect simulation.monitors[0].custody is :passing(1, _)
@@ -132,7 +133,7 @@ test "a verdict counts even if an earlier monitor never got its acknowledgment" 
 
 test "a perfect network needs no resends" (seed: Int) {
   var rng = random.new(seed)
-  simulation = run_text(random_story(edit rng).text(), Faults { seed }, Map())
+  simulation = run_first_hazard(parse(random_story(edit rng).text()), Faults { seed }, Map())
   expect simulation.resend_count == 0 and simulation.loss_count == 0
 }
 
@@ -147,7 +148,7 @@ test "controllers that wait for each other leave the verdict undecided" {
     b: send ready to a
     b: end
     """
-  expect run_text(text, Faults {}, Map()).outcome() == :waiting(0)
+  expect run_first_hazard(parse(text), Faults {}, Map()).outcome() == :waiting(0)
 }
 
 test "a hazard's token starts at its first condition, and only a roll call visits the others" {
@@ -167,7 +168,7 @@ test "rechecking gives each hazard the outcome of a run of its own" (seed: Int) 
 
   description = parse(story.text())
   var conditions = copy description.hazards[0].conditions
-  var simulation = run_text(story.text(), faults, cuts)
+  var simulation = run_first_hazard(description, faults, cuts)
   for _ in 0..6 {
     rng.shuffle(edit conditions)
     hazard = Hazard { name: "test", conditions: conditions.first_items(rng.between(1, 3)) }
