@@ -3,8 +3,8 @@ part states, unreceived, proofs/states
 
 pub data Route { label: Text, from: Size, to: Size }
 
-// If a label is used again between two controllers, the nth receive takes the nth send.
-pub data Message { label: Text, from: Size, to: Size, repeat: Size }
+// If a route is used again, its nth receive takes its nth send.
+pub data Message { route: Route, repeat: Size }
 
 // A controller numbers its conditions from 0, in the order that they're declared.
 pub type Action = on(condition: Size) | off(condition: Size) | send(Message) | receive(Message)
@@ -26,9 +26,9 @@ pub spec fn Script.has_sound_messages(self, number: Int) -> Bool {
   every at, event in @events {
     match event.action {
       :on(_) | :off(_) => true
-      :send(message) => message.from == number
+      :send(message) => message.route.from == number
         and every earlier in 0..at { @events[earlier].action != event.action }
-      :receive(message) => message.to == number
+      :receive(message) => message.route.to == number
         and every earlier in 0..at { @events[earlier].action != event.action }
     }
   }

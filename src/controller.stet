@@ -19,14 +19,14 @@ pub data Receipt {
 // Whether these are messages of the cell, each sent by the last one's receiver after it got that.
 pub spec fn is_chain(cell: Cell, chain: [read Receipt]) -> Bool {
   every receipt in chain { receipt.is_true(cell) } and every at in 1..chain.size {
-    chain[at].message.from == chain[at - 1].message.to
+    chain[at].message.route.from == chain[at - 1].message.route.to
       and chain[at].sent_at > chain[at - 1].received_at
   }
 }
 
 pub spec fn Receipt.is_true(self, cell: Cell) -> Bool {
-  cell.action(@message.from, @sent_at) == :send(@message)
-    and cell.action(@message.to, @received_at) == :receive(@message)
+  cell.action(@message.route.from, @sent_at) == :send(@message)
+    and cell.action(@message.route.to, @received_at) == :receive(@message)
 }
 
 // What one step hands to the controller's monitor, and to the network.
@@ -142,7 +142,7 @@ pub fn Controller.step(edit self, script: Script) -> Output? {
       stamp = try @inbox.swap_remove(message)
       @clock.merge(stamp)
       @clock.tick(@number)
-      sent_at = stamp.heard_of(message.from)
+      sent_at = stamp.heard_of(message.route.from)
       @receipts.push(Receipt { message, sent_at, received_at: @event_count(), clock: @clock })
       Output { record: :message }
     }
@@ -161,22 +161,24 @@ pub fn trace_news(
     if all_follow(controllers, cell) and source != target and event >= 1 {
       is_chain(cell, result)
         and result.size > 0
-        and result[0].message.from == source
+        and result[0].message.route.from == source
         and result[0].sent_at >= event
-        and result[result.size - 1].message.to == target
+        and result[result.size - 1].message.route.to == target
         and not cell.precedes(source, event, target, result[result.size - 1].received_at - 1)
     }
   }
 
   var chain = List<read Receipt>(), hearer = target
   while hearer != source {
-    invariant hearer == if chain.size == 0 { target } else { chain[chain.size - 1].message.from }
+    invariant hearer
+      == if chain.size == 0 { target } else { chain[chain.size - 1].message.route.from }
     invariant every cell: Cell {
       if all_follow(controllers, cell) and event >= 1 {
         every at, receipt in chain {
           receipt.is_true(cell)
             and brings_news(cell, receipt, source, event)
-            and receipt.message.to == if at == 0 { target } else { chain[at - 1].message.from }
+            and receipt.message.route.to
+              == if at == 0 { target } else { chain[at - 1].message.route.from }
         }
       }
     }
@@ -184,7 +186,7 @@ pub fn trace_news(
     receipts = controllers[hearer].receipts
     first = receipts.partition_point(receipt => receipt.clock.heard_of(source) < event)
     chain.push(receipts[first])
-    hearer = receipts[first].message.from
+    hearer = receipts[first].message.route.from
   }
 
   chain.reverse()

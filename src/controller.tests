@@ -11,7 +11,7 @@ fn run_all(text: Str) -> (List<Controller>, List<List<Record>>) {
     for number, script in scripts {
       output = controllers[number].step(script) else continue
       records[number].push(output.record)
-      if output.envelope is some(sent) { controllers[sent.message.to].deliver(sent) }
+      if output.envelope is some(sent) { controllers[sent.message.route.to].deliver(sent) }
     }
   }
 
@@ -69,7 +69,7 @@ test "a controller stops at a message that never comes" {
 
 test "news is traced along the messages that first brought it" {
   (controllers, _) = run_all(relayed)
-  expect trace_news(controllers, 0, 1, 1).map(hop => hop.message.label) == ["early"]
+  expect trace_news(controllers, 0, 1, 1).map(hop => hop.message.route.label) == ["early"]
   expect trace_news(controllers, 0, 3, 1).map(hop => (hop.sent_at, hop.received_at))
     == [(4, 1), (2, 2)]
 }

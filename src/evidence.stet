@@ -130,12 +130,12 @@ pub fn messages(cell: Cell, simulation: Simulation, discard: Discard) -> List<re
 
   // The first is sent after the interval has ended.
   claim result.first() is some(first)
-    and first.message.from == earlier.controller
+    and first.message.route.from == earlier.controller
     and discard.interval.index < cell.ended_by(earlier, first.sent_at)
 
   // The last is received before the successor has begun.
   claim result.last() is some(last)
-    and last.message.to == later.controller
+    and last.message.route.to == later.controller
     and discard.successor.index >= cell.begun_by(later, last.received_at - 1)
 
   Discard { interval, successor, .. } = discard

@@ -36,13 +36,13 @@ spec fn Entry.is_read_as(self, event: Event, entries: [Entry]) -> Bool {
     :on(condition) => event.action == :on(condition)
     :off(condition) => event.action == :off(condition)
     :send(label, to) =>
-      event.action is :send(message) and message.label == label and message.to == to
+      event.action is :send(message) and message.route.label == label and message.route.to == to
     :receive(label, named) => event.action is :receive(message)
-      and message.label == label
-      and message.to == @controller
+      and message.route.label == label
+      and message.route.to == @controller
       and match named {
-        some(from) => message.from == from
-        none => is_only_sender(entries, message.from, label, @controller)
+        some(from) => message.route.from == from
+        none => is_only_sender(entries, message.route.from, label, @controller)
       }
   }
 }
@@ -140,8 +140,8 @@ fn sender_to(senders: Map<Address, Sender>, address: Address, line: Int) -> Size
   }
 }
 
-fn next_message(edit counts: Map<Route, Size>, route: Route) -> Message {
+fn next_message(edit counts: Map<Route, Size>, take route: Route) -> Message {
   edit count = counts.get_or_insert(route, 0)
   count += 1
-  Message { label: route.label, from: route.from, to: route.to, repeat: count - 1 }
+  Message { route, repeat: count - 1 }
 }

@@ -44,10 +44,10 @@ test "the nth receive of a label takes its nth send" {
     a: send go to b
     b: receive go from a
     """).cell
-  go = Message { label: "go", from: 0, to: 1, repeat: 0 }
+  go = Message { route: Route { label: "go", from: 0, to: 1 }, repeat: 0 }
   expect cell.scripts[0].events == [
     Event { action: :send(go), line: 4 },
-    Event { action: :send(Message { ..go, label: "stop" }), line: 5 },
+    Event { action: :send(Message { ..go, route: Route { ..go.route, label: "stop" } }), line: 5 },
     Event { action: :send(Message { ..go, repeat: 1 }), line: 6 },
   ]
   expect cell.scripts[1].events == [
@@ -94,10 +94,12 @@ test "a file is read as it was written, however its lines are mixed" (seed: Int)
     steps = script.events.map(event => match event.action {
       :on(number) => Step.on(number)
       :off(number) => Step.off(number)
-      :send(message) => Step.send(numbers[message.to], 0)
+      :send(message) => Step.send(numbers[message.route.to], 0)
       :receive(message) => {
-        at = cell.scripts[message.from].events.find_where(sent => sent.action == :send(message))
-        Step.receive(numbers[message.from], 0, at else panic("every message is sent"))
+        at = cell.scripts[message.route.from].events.find_where(
+          sent => sent.action == :send(message)
+        )
+        Step.receive(numbers[message.route.from], 0, at else panic("every message is sent"))
       }
     })
 

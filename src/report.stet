@@ -1,7 +1,7 @@
 // All that a check prints. `Printout` says which parts there are and in what order, and the rest
 // puts each part into words, which point to lines of the cell's file.
 import io
-import ./cell { Cell, Condition, Hazard, Message }
+import ./cell { Cell, Condition, Hazard, Message, Route }
 import ./evidence
 import ./simulation { Simulation, Transmission }
 import ./token { Discard, IntervalId }
@@ -99,7 +99,7 @@ fn link(cell: Cell, from: Size, to: Size) -> Text {
 fn unreceived_messages(cell: Cell) -> Text {
   var lines = ""
   for send in cell.never_received() {
-    Message { label, from, to, .. } = send.message
+    Route { label, from, to } = send.message.route
     lines.add("  {link(cell, from, to)}: {label} (sent at line {send.line})\n")
   }
 
@@ -185,10 +185,9 @@ fn Report.all_clear(self, exhausted: Size) -> Text {
 
     out.add(":\n")
     for receipt in evidence.messages(@cell, @simulation, discard) {
-      message = receipt.message
-      out.add("    {link(@cell, message.from, message.to)}: {message.label}")
-      out.add(" (sent at line {@line(message.from, receipt.sent_at)},")
-      out.add(" received at line {@line(message.to, receipt.received_at)})\n")
+      Route { label, from, to } = receipt.message.route
+      out.add("    {link(@cell, from, to)}: {label} (sent at line {@line(from, receipt.sent_at)},")
+      out.add(" received at line {@line(to, receipt.received_at)})\n")
     }
   }
 
@@ -221,8 +220,9 @@ fn Report.missing_histories(self) -> Text {
 
 // Says why a controller waits for a message in vain. Any earlier ones with its label have come.
 fn Report.why_missing(self, message: Message) -> Text {
-  sender = @name(message.from)
-  sent = "sent {message.label} to {@name(message.to)}"
+  Route { label, from, to } = message.route
+  sender = @name(from)
+  sent = "sent {label} to {@name(to)}"
   match message.repeat {
     0 => "{sender} never {sent}"
     1 => "{sender} {sent} only once"

@@ -41,7 +41,7 @@ pub spec fn Simulation.explains_missing_history(
   recorded = monitor.history.event_count
   if not script.has_end or (cuts.get(number) is some(cut) and recorded >= cut) { return true }
   some(:receive(message)) = cell.action(number, recorded + 1) else return false
-  sender = @controllers.get(message.from) else return true
+  sender = @controllers.get(message.route.from) else return true
   not cell.has_sent(message, sender.event_count())
 }
 
@@ -197,7 +197,7 @@ fn Simulation.handle(edit self, cell: Cell, take occurrence: Occurrence) -> List
       []
     }
     :envelope(envelope) => {
-      to = envelope.message.to
+      to = envelope.message.route.to
       @controllers[to].deliver(envelope)
       @network.soon(:step(to))
       []

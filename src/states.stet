@@ -19,7 +19,7 @@ pub spec fn Cell.action(self, controller: Int, event: Int) -> Action? {
 
 // Whether a message is sent in its sender's first `count` events.
 pub spec fn Cell.has_sent(self, message: Message, count: Int) -> Bool {
-  any event in 1..=count { @action(message.from, event) == :send(message) }
+  any event in 1..=count { @action(message.route.from, event) == :send(message) }
 }
 
 // Whether no controller is past its last event, or has received a message that hasn't been sent.
@@ -29,7 +29,7 @@ pub spec fn Cell.is_consistent(self, state: State) -> Bool {
     state.heard_of(controller) <= @events_at(controller).size
       and every event in 1..=state.heard_of(controller) {
         if @action(controller, event) is some(:receive(message)) {
-          @has_sent(message, state.heard_of(message.from))
+          @has_sent(message, state.heard_of(message.route.from))
         }
       }
   }

@@ -4,13 +4,6 @@ part of cell
 
 pub data Send { message: Message, line: Int }
 
-fn Send.route(self) -> Route {
-  // The claims below compare routes, so none of these may be left out.
-  claim result.label == @message.label and result.from == @message.from and result.to == @message.to
-
-  Route { label: @message.label, from: @message.from, to: @message.to }
-}
-
 // Whether the cell has this send, and no receive of its message.
 spec fn Cell.is_unreceived(self, send: Send) -> Bool {
   sent = Event { action: :send(send.message), line: send.line }
@@ -24,13 +17,15 @@ pub fn Cell.never_received(self) -> List<Send> {
   claim every listed in result { @is_unreceived(listed) }
   claim every send: Send {
     if @is_unreceived(send) {
-      any listed in result { listed.route() == send.route() and listed.line <= send.line }
+      any listed in result {
+        listed.message.route == send.message.route and listed.line <= send.line
+      }
     }
   }
 
   claim every later, listed in result {
     every earlier in result[..later] {
-      earlier.route() != listed.route() and earlier.line <= listed.line
+      earlier.message.route != listed.message.route and earlier.line <= listed.line
     }
   }
 
@@ -38,18 +33,20 @@ pub fn Cell.never_received(self) -> List<Send> {
   var routes = Set<Route>(), firsts = List<Send>()
   for at, send in sends {
     invariant every listed in firsts {
-      routes.has(listed.route()) and every later in sends[at..] { listed.line <= later.line }
+      routes.has(listed.message.route) and every later in sends[at..] { listed.line <= later.line }
     }
 
     invariant every route in routes {
-      any listed in firsts { listed.route() == route }
+      any listed in firsts { listed.message.route == route }
     }
 
     invariant every done in sends[..at] {
-      any listed in firsts { listed.route() == done.route() and listed.line <= done.line }
+      any listed in firsts {
+        listed.message.route == done.message.route and listed.line <= done.line
+      }
     }
 
-    if routes.add(send.route()) { firsts.push(send) }
+    if routes.add(send.message.route) { firsts.push(send) }
   }
 
   firsts

@@ -15,7 +15,7 @@ pub spec fn Controller.follows(self, cell: Cell) -> Bool {
         or @clock.heard_of(source) == heard_before(@receipts, @receipts.size, source)
     }
     and every at, receipt in @receipts {
-      receipt.is_true(cell) and receipt.message.to == @number and every source: Size {
+      receipt.is_true(cell) and receipt.message.route.to == @number and every source: Size {
         every event in heard_before(@receipts, at, source) + 1..=receipt.clock.heard_of(source) {
           source == @number or brings_news(cell, receipt, source, event)
         }
@@ -36,9 +36,9 @@ spec fn heard_before(receipts: [Receipt], at: Int, source: Size) -> Int {
 
 // Whether the message's sender had heard of an event, and its receiver hadn't until then.
 spec fn brings_news(cell: Cell, receipt: Receipt, source: Size, event: Int) -> Bool {
-  cell.precedes(source, event, receipt.message.from, receipt.sent_at)
-    and (receipt.message.from != source or event <= receipt.sent_at)
-    and not cell.precedes(source, event, receipt.message.to, receipt.received_at - 1)
+  cell.precedes(source, event, receipt.message.route.from, receipt.sent_at)
+    and (receipt.message.route.from != source or event <= receipt.sent_at)
+    and not cell.precedes(source, event, receipt.message.route.to, receipt.received_at - 1)
 }
 
 // Whether nothing here, even in the inbox, tells of more than `count` of a peer's events.
@@ -51,9 +51,9 @@ pub spec fn Controller.record_count(self) -> Int { @event_count() + Int(@is_fini
 pub spec fn Envelope.is_true(self, cell: Cell) -> Bool { is_stamp_of(cell, @message, @stamp) }
 
 spec fn is_stamp_of(cell: Cell, message: Message, stamp: VectorClock) -> Bool {
-  sent_at = stamp.heard_of(message.from)
-  cell.action(message.from, sent_at) == :send(message)
-    and cell.is_clock_at(stamp, message.from, sent_at)
+  sent_at = stamp.heard_of(message.route.from)
+  cell.action(message.route.from, sent_at) == :send(message)
+    and cell.is_clock_at(stamp, message.route.from, sent_at)
 }
 
 // Whether a message has reached this controller, whether or not its script has received it yet.

@@ -17,8 +17,7 @@ spec fn is_all_counted(
 }
 
 spec fn is_counted(message: Message, counts: Map<Route, Size>) -> Bool {
-  route = Route { label: message.label, from: message.from, to: message.to }
-  counts.get(route) is some(count) and message.repeat < count
+  counts.get(message.route) is some(count) and message.repeat < count
 }
 
 spec fn is_right_sender(sender: Sender?, entries: [Entry], address: Address) -> Bool {

@@ -28,8 +28,8 @@ spec fn Simulation.keeps_controllers_moving(self, cell: Cell, handling: Occurren
       controller.is_idle(cell) or @network.is_pending(:step(number)) or handling == :step(number)
     }
     and every message: Message {
-      if @controllers.get(message.from) is some(sender)
-          and @controllers.get(message.to) is some(receiver)
+      if @controllers.get(message.route.from) is some(sender)
+          and @controllers.get(message.route.to) is some(receiver)
           and cell.has_sent(message, sender.event_count()) {
         receiver.has_got(cell, message) or any envelope: Envelope {
           envelope.message == message
