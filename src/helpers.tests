@@ -12,7 +12,7 @@ pub fn parse(text: [u8]) -> Description {
 }
 
 pub fn run_first_hazard(description: Description, faults: Faults, cuts: Cuts) -> Simulation {
-  simulation.run(description.cell, description.hazards[0], faults, cuts)
+  simulation.run(description.cell, description.hazards[0], faults, cuts, _ => {})
 }
 
 // Returns the hazard of these controllers' first conditions.

@@ -95,7 +95,7 @@ fn Options.check(self, cell: Cell, hazards: [Hazard], edit printout: Printout) -
   for hazard in hazards {
     finished = match earlier.take() {
       some(reused) => simulation.recheck(reused, cell, hazard)
-      none => simulation.run_observed(cell, hazard, @faults(cell), @cuts(cell), sent => {
+      none => simulation.run(cell, hazard, @faults(cell), @cuts(cell), sent => {
         printout.trace(cell, hazard, sent)
       })
     }

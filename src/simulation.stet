@@ -45,14 +45,8 @@ pub spec fn Simulation.explains_missing_history(
   not cell.has_sent(message, sender.event_count())
 }
 
-pub fn run(cell: Cell, hazard: Hazard, take faults: Faults, take cuts: Cuts) -> Simulation {
-  require hazard.conditions.size >= 1
-  require every condition in hazard.conditions { condition.controller < cell.scripts.size }
-
-  run_observed(cell, hazard, faults, cuts, _ => {})
-}
-
-pub fn run_observed(
+// Runs the controllers from their start, and checks one hazard. `observe` sees each packet.
+pub fn run(
   cell: Cell,
   hazard: Hazard,
   take faults: Faults,

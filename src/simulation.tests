@@ -6,6 +6,10 @@ fn random_faults(edit rng: random.Rng) -> Faults {
   Faults { seed: rng.below(1 << 32), loss: rng.below(4) * 30, duplicates: rng.below(3) * 50 }
 }
 
+fn hazard_outcome(cell: Cell, hazard: Hazard, faults: Faults, cuts: Cuts = Map()) -> Outcome {
+  run(cell, hazard, faults, cuts, _ => {}).outcome()
+}
+
 fn outcome_of(story: Story, faults: Faults, cuts: Cuts) -> Outcome {
   simulation = run_first_hazard(parse(story.text()), faults, cuts)
   expect simulation.monitors.count(monitor => monitor.custody is not :elsewhere) == 1
@@ -154,10 +158,10 @@ test "controllers that wait for each other leave the verdict undecided" {
 test "a hazard's token starts at its first condition, and only a roll call visits the others" {
   cell = parse("watch c x\n{unrelated}\nc: end").cell
   faults = Faults { unplugged: Set.of([0]) }
-  expect run(cell, hazard_of([2, 1]), faults, Map()).outcome() == :decided(:overlap([0, 0]))
-  expect run(cell, hazard_of([2, 0]), faults, Map()).outcome() == :undelivered(2, 0)
-  expect run(cell, hazard_of([0]), faults, Map()).outcome() == :undelivered(0, 1)
-  expect run(cell, hazard_of([2, 0]), Faults {}, Map()).outcome() == :decided(:all_clear(1))
+  expect hazard_outcome(cell, hazard_of([2, 1]), faults) == :decided(:overlap([0, 0]))
+  expect hazard_outcome(cell, hazard_of([2, 0]), faults) == :undelivered(2, 0)
+  expect hazard_outcome(cell, hazard_of([0]), faults) == :undelivered(0, 1)
+  expect hazard_outcome(cell, hazard_of([2, 0]), Faults {}) == :decided(:all_clear(1))
 }
 
 test "rechecking gives each hazard the outcome of a run of its own" (seed: Int) {
@@ -173,7 +177,7 @@ test "rechecking gives each hazard the outcome of a run of its own" (seed: Int) 
     rng.shuffle(edit conditions)
     hazard = Hazard { name: "test", conditions: conditions.first_items(rng.between(1, 3)) }
     simulation = recheck(simulation, description.cell, hazard)
-    match run(description.cell, hazard, faults, cuts).outcome() {
+    match hazard_outcome(description.cell, hazard, faults, cuts) {
       :decided(:overlap(indexes)) => expect simulation.outcome() == :decided(:overlap(indexes))
       :decided(:all_clear(_)) => expect simulation.outcome() is :decided(:all_clear(_))
       :waiting(_) | :undelivered(_, _) => expect simulation.outcome() is not :decided(_)
