@@ -63,16 +63,15 @@ pub spec fn Monitor.vouches_for(self, controller: Size) -> Bool {
   }
 }
 
-// The token starts at the monitor of the hazard's first condition.
-pub fn Monitor.new(number: Size, hazard: Hazard, controller_count: Size) -> Monitor {
+// A new monitor has no token. The simulation gives one to a single monitor, by `start_token`.
+pub fn Monitor.new(number: Size) -> Monitor {
   claim every cell: Cell {
-    if hazard.fits(cell) and number < cell.scripts.size == controller_count {
-      result.agrees_with(cell, hazard)
+    every hazard: Hazard {
+      if hazard.fits(cell) and number < cell.scripts.size { result.agrees_with(cell, hazard) }
     }
   }
 
-  if number != hazard.conditions[0].controller { return Monitor { number } }
-  Monitor { number, custody: :holding(Token.new(hazard, controller_count)) }
+  Monitor { number }
 }
 
 // Forgets all but its history, so that another hazard can be checked against that.

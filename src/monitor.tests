@@ -3,9 +3,10 @@ import ./token { IntervalId }
 
 // Returns two monitors, and the packet in which the first passes on the token.
 fn first_pass() -> (Monitor, Monitor, Packet) {
-  var first = Monitor.new(0, both, 2)
+  var first = Monitor.new(0)
+  expect first.start_token(both, 2).is_empty()
   [packet] = first.on_record(both, :began(0, clock_of([1]))) else panic("the token should move on")
-  (first, Monitor.new(1, both, 2), packet)
+  (first, Monitor.new(1), packet)
 }
 
 fn acknowledgment(hop: Size) -> Packet { Packet { from: 1, to: 0, hop, body: :acknowledgment } }

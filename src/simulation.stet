@@ -84,18 +84,18 @@ pub fn run(
     network: Network.new(faults),
     undelivered_records: List.filled_by(count, _ => Deque<Record>()),
     controllers: List.filled_by(count, number => Controller.new(number)),
-    monitors: List.filled_by(count, number => Monitor.new(number, hazard, count)),
+    monitors: List.filled_by(count, number => Monitor.new(number)),
   }
 
   for number in 0..count {
-    invariant simulation.agrees_with(cell)
-      and simulation.is_kept_by(hazard.conditions[0].controller)
+    invariant simulation.agrees_with(cell) and simulation.has_no_token()
     invariant every each in 0..number { simulation.network.is_pending(:step(each)) }
     invariant every each: Size { simulation.network.records_due(each) == 0 }
 
     simulation.network.soon(:step(number))
   }
 
+  simulation.start_token(cell, observe)
   simulation.run_out(cell, observe)
   proof nothing_is_left_undone(simulation, cell)
   simulation
@@ -124,12 +124,21 @@ pub fn recheck(take earlier: Simulation, cell: Cell, hazard: Hazard) -> Simulati
   var simulation = Simulation { ..earlier, hazard, resend_count: 0, loss_count: 0 }
   for edit monitor in simulation.monitors { monitor.forget_token() }
 
-  first = hazard.conditions[0].controller
-  packets = simulation.monitors[first].start_token(hazard, cell.scripts.size)
-  simulation.send(cell, packets, is_resend: false, _ => {})
+  simulation.start_token(cell, _ => {})
   simulation.run_out(cell, _ => {})
   proof nothing_is_left_undone(simulation, cell)
   simulation
+}
+
+// A hazard's token starts at the monitor of its first condition.
+fn Simulation.start_token(edit self, cell: Cell, observe: fn(Transmission)) {
+  proved require @agrees_with(cell) and @has_no_token() and @keeps_controllers_moving(cell, none)
+
+  claim @is_ready_to_send(cell, []) and @has_settings(old @hazard, old @network.faults, old @cuts)
+
+  first = @hazard.conditions[0].controller
+  packets = @monitors[first].start_token(@hazard, cell.scripts.size)
+  @send(cell, packets, is_resend: false, observe)
 }
 
 fn Simulation.run_out(edit self, cell: Cell, observe: fn(Transmission)) {

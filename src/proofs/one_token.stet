@@ -15,6 +15,12 @@ pub spec fn Simulation.has_one_token(self) -> Bool {
   any keeper in 0..@monitors.size { @is_kept_by(keeper) }
 }
 
+// Whether no monitor or packet has any trace of a token, as before a hazard's is started.
+spec fn Simulation.has_no_token(self) -> Bool {
+  every monitor in @monitors { monitor.custody is :elsewhere and monitor.hop == 0 }
+    and every packet: Packet { not @network.is_pending(:packet(packet)) }
+}
+
 spec fn Simulation.is_kept_by(self, keeper: Size) -> Bool {
   keeper < @monitors.size
     and has_token(@monitors, keeper)
