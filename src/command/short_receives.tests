@@ -180,14 +180,10 @@ test "a short receive that could take either of two controllers' messages is ref
     expect run_command("- {each("", "--trace", "--cut plc=0")}", input: input) == refusal(
       "line 8: can't work out the sender, as several controllers send this label to this one"
     )
-    expect run_command(
-      "-",
-      input: input.replace("receive closed", "receive closed from clamp"),
-    ).exit_code == 0
-    expect run_command(
-      "-",
-      input: input.replace("receive closed", "receive closed from plc"),
-    ).exit_code == 1
+    for (sender, code) in [("clamp", 0), ("plc", 1)] {
+      typed = input.replace("receive closed", "receive closed from {sender}")
+      expect run_command("-", input: typed).exit_code == code
+    }
   })
 }
 
