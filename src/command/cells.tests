@@ -17,17 +17,7 @@ pub const hasty_verdict = """
   """
 
 // The clamp closes, and only then tells the arm to move.
-pub const handover = """
-  watch clamp open
-  watch arm moving
-  clamp: on
-  clamp: off
-  clamp: send closed to arm
-  clamp: end
-  arm: receive closed from clamp
-  arm: on
-  arm: end
-  """
+pub const handover: Str = embed "../../examples/handover.cell"
 
 // The arm has two conditions, and there are no messages.
 pub const hot_arm = """

@@ -10,7 +10,7 @@ const short_handover: Text = handover.replace(" from clamp", "")
 
 // Declares a relay, which moves the cell's events down a line, and puts its own events last.
 fn with_plc(cell: Str, events: Str) -> Text {
-  cell.replace("watch arm moving", "watch arm moving\nrelay plc") + "\n{events}\nplc: end"
+  cell.replace("watch arm moving", "watch arm moving\nrelay plc") + "{events}\nplc: end"
 }
 
 test "an all clear names both ends of a short receive's message" with scenarios {
