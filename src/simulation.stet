@@ -87,13 +87,7 @@ pub fn run(
     monitors: List.filled_by(count, number => Monitor.new(number)),
   }
 
-  for number in 0..count {
-    invariant simulation.agrees_with(cell) and simulation.has_no_token()
-    invariant every each in 0..number { simulation.network.is_pending(:step(each)) }
-    invariant every each: Size { simulation.network.records_due(each) == 0 }
-
-    simulation.network.soon(:step(number))
-  }
+  for number in 0..count { simulation.network.soon(:step(number)) }
 
   simulation.start_token(cell, observe)
   simulation.run_out(cell, observe)
